@@ -1,0 +1,41 @@
+// These tests run the real main on a simulated network and clock.
+import server/scenarios { checkpoint, send_sigterm, udp_connect_to, write_bytes }
+
+with scenarios
+
+fn with_server(scenario: fn()) {
+  scenarios.run(main, settings: ["--port", "8090"], () => {
+    udp_connect_to("studio", 8090)
+    scenario()
+  })
+}
+
+// Sends a datagram, and returns the next one that arrives, which is empty if none does.
+fn send(client: Str, text: Str) -> Text { write_bytes(client, text, 100ms).bytes().utf8_lossy() }
+
+test "each request gets a reply that has its id" {
+  with_server(() => {
+    expect send("studio", "1 song 2 100") == "ok 1\n"
+    expect send("studio", "2 load 0 100 0:700\n") == "ok 2\n"
+    expect send("studio", "3 curve 0 0 100") == "ok 3 100 0:700\n"
+    expect send("studio", "4") == "error 4 unknown_command\n"
+  })
+}
+
+test "a datagram that isn't a request gets no reply" {
+  with_server(() => {
+    for text in ["ok 1\n", "error 1 no_song\n", "song 2 100", "-1 song 2 100", "\0"] {
+      expect send("studio", text) == ""
+    }
+
+    expect send("studio", "1 curve 0 0 1") == "error 1 no_song\n"
+  })
+}
+
+test "the server stops cleanly when it's told to" {
+  with_server(() => {
+    since = checkpoint()
+    send_sigterm()
+    expect since.exit_codes() == [0]
+  })
+}

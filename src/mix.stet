@@ -1,0 +1,54 @@
+// A mix has a curve for each fader, and a curve has a level for each frame of the song. Since no
+// frame depends on its neighbors, an edit can't disturb the frames around it.
+import ./refusal { Refusal }
+import ./units { Fader, FaderCount, Frame, Level, SongLength }
+
+// The slider is at `level` from the frame `at` until its next move.
+pub data Move { at: Frame, level: Level }
+
+// The moves that make up a curve, from the first one's frame to just before `until`.
+pub data Page { moves: List<Move>, until: Frame }
+
+pub type Mix { pub readonly length: SongLength, curves: List<List<Level>> }
+
+pub fn Mix.new(faders: FaderCount, length: SongLength) -> Mix {
+  Mix { length, curves: List.filled(faders, List.filled(length, Level(0))) }
+}
+
+pub fn Mix.check_stretch(self, fader: Fader, from: Frame, until: Frame) {
+  if fader >= @curves.size { fail Refusal.no_such_fader }
+  if from >= until { fail Refusal.out_of_order }
+  if until > @length { fail Refusal.past_end }
+}
+
+// Replaces the part of a fader's curve that the page covers.
+pub fn Mix.load(edit self, fader: Fader, page: Page) {
+  first = page.moves.first() else fail Refusal.bad_arguments
+  @check_stretch(fader, first.at, page.until)
+  if not page.is_in_order() { fail Refusal.out_of_order }
+
+  for index, move in page.moves {
+    for frame in move.at..page.end_of_move(index) { @curves[fader][frame] = move.level }
+  }
+}
+
+fn Page.end_of_move(self, index: Size) -> Frame { @moves.get(index + 1)?.at else @until }
+
+fn Page.is_in_order(self) -> Bool {
+  every index in 0..@moves.size { @moves[index].at < @end_of_move(index) }
+}
+
+// Returns a stretch of a fader's curve, or as much of it as `max_moves` moves can describe.
+pub fn Mix.page(self, fader: Fader, from: Frame, until: Frame, max_moves: Size) -> Page {
+  @check_stretch(fader, from, until)
+
+  var moves = List<Move>()
+  for at in from..until {
+    level = @curves[fader][at]
+    if moves.last()?.level == level { continue }
+    if moves.size == max_moves { return Page { moves, until: at } }
+    moves.push(Move { at, level })
+  }
+
+  Page { moves, until }
+}

@@ -1,0 +1,59 @@
+// Reads requests. README.md describes them.
+import ./mix { Move, Page }
+import ./refusal { Refusal }
+import ./units { Fader, FaderCount, Frame, Level, SongLength }
+
+const max_request_size = 8192
+
+// A datagram, split into the number that its sender gave it and the command that follows.
+pub data Request { id: Int, text: [u8] }
+
+pub type Command =
+  | song(faders: FaderCount, length: SongLength)
+  | load(fader: Fader, page: Page)
+  | curve(fader: Fader, from: Frame, until: Frame)
+
+// Returns none unless the datagram begins with a number. A reply never does, so two consoles can't
+// be set to answering each other forever.
+pub fn parse_request(datagram: [u8]) -> Request? {
+  (id, text) = datagram.trim().cut(' ')
+  Request { id: try id.parse_digits(10), text: text else [] }
+}
+
+pub fn parse_command(text: [u8]) -> Command fails Refusal {
+  if text.size > max_request_size { fail :too_large }
+  words = (text.utf8() else fail :unknown_command).words().list()
+  match words[..] {
+    ["song", faders, length] => :song(
+      FaderCount.of(parse_number(faders)) else fail :bad_arguments,
+      SongLength.of(parse_number(length)) else fail :bad_arguments,
+    )
+    ["load", fader, until, ..] => :load(parse_fader(fader), Page {
+      moves: words[3..].map(parse_move),
+      until: parse_frame(until),
+    })
+    ["curve", fader, from, until] =>
+      :curve(parse_fader(fader), parse_frame(from), parse_frame(until))
+    [name, ..] if is_command(name) => fail :bad_arguments
+    else => fail :unknown_command
+  }
+}
+
+fn is_command(name: Str) -> Bool { name is "song" | "load" | "curve" }
+
+fn parse_number(word: Str) -> Int { word.to_int() else fail Refusal.bad_arguments }
+
+fn parse_fader(word: Str) -> Fader { Fader.of(parse_number(word)) else fail Refusal.bad_arguments }
+
+fn parse_frame(word: Str) -> Frame { Frame.of(parse_number(word)) else fail Refusal.bad_arguments }
+
+// Reads FRAME:NUMBER.
+fn parse_pair(word: Str) -> (Frame, Int) {
+  (frame, number) = word.cut(':')
+  (parse_frame(frame), parse_number(number else fail Refusal.bad_arguments))
+}
+
+fn parse_move(word: Str) -> Move {
+  (at, level) = parse_pair(word)
+  Move { at, level: Level.of(level) else fail Refusal.bad_arguments }
+}

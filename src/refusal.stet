@@ -1,0 +1,9 @@
+// Why a request was refused. A client is sent the case's name.
+pub type Refusal =
+  | unknown_command
+  | bad_arguments  // There are too many or too few, or one isn't a number in its range.
+  | too_large      // The request has too many bytes.
+  | no_song
+  | no_such_fader
+  | past_end      // A frame is beyond the end of the song.
+  | out_of_order  // The frames in a request don't rise.
