@@ -12,6 +12,7 @@ import tasks
 import ./commands
 import ./mix { Mix }
 import ./protocol
+import ./senders { Senders }
 
 const host: Host = "127.0.0.1"
 const max_datagram_size = 65_536
@@ -23,15 +24,16 @@ data Options is cli.Cli {
 // Handles one datagram at a time, so no request sees another half done. Returns true if it was
 // canceled, and false if the socket failed.
 fn serve(socket: net.Socket) -> Bool {
-  var song: Mix? = none, datagram = List<u8>()
+  var song: Mix? = none, senders = Senders<net.Peer>(), datagram = List<u8>()
   loop {
     datagram.clear()
     match Udp.receive(socket, edit datagram, max_datagram_size) {
       :ok(_, sender) => {
         request = protocol.parse_request(datagram) else continue
+        reply = senders.answer(sender, request, () => commands.reply_to(edit song, request))
 
         // A client that misses its reply asks again.
-        _ = Udp.reply(socket, sender, commands.reply_to(edit song, request))
+        _ = Udp.reply(socket, sender, reply)
       }
       :refused | :timed_out => {}
       :closed | :canceled | :malformed => return tasks.is_canceled()

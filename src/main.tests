@@ -32,6 +32,19 @@ test "a datagram that isn't a request gets no reply" {
   })
 }
 
+test "a repeated request gets the same reply, and a late one is refused" {
+  with_server(() => {
+    udp_connect_to("assistant", 8090)
+    expect send("studio", "1 song 2 100") == "ok 1\n"
+    expect send("assistant", "1 load 0 100 0:700") == "ok 1\n"
+    expect send("studio", "1 song 2 100") == "ok 1\n"
+    expect send("studio", "1 song 3 100") == "error 1 stale 1\n"
+    expect send("studio", "5 curve 0 0 100") == "ok 5 100 0:700\n"
+    expect send("studio", "4 load 0 100 0:1") == "error 4 stale 5\n"
+    expect send("studio", "6 curve 0 0 100") == "ok 6 100 0:700\n"
+  })
+}
+
 test "the server stops cleanly when it's told to" {
   with_server(() => {
     since = checkpoint()
