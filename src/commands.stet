@@ -1,5 +1,5 @@
 // Carries out requests, and words their replies.
-import ./mix { Mix }
+import ./desk { Desk }
 import ./protocol { Command, Request }
 import ./refusal { Refusal }
 
@@ -7,7 +7,7 @@ import ./refusal { Refusal }
 const moves_per_page = 500
 
 // `song` is none until a client has opened one.
-pub fn reply_to(edit song: Mix?, request: Request) -> Text {
+pub fn reply_to(edit song: Desk?, request: Request) -> Text {
   words = run(edit song, protocol.parse_command(request.text)) catch refusal {
     return "error {request.id} {refusal.name}\n"
   }
@@ -17,10 +17,10 @@ pub fn reply_to(edit song: Mix?, request: Request) -> Text {
   reply + "\n"
 }
 
-fn run(edit song: Mix?, command: Command) -> List<Text> fails Refusal {
+fn run(edit song: Desk?, command: Command) -> List<Text> fails Refusal {
   match command {
     :song(faders, length) => {
-      song = Mix(faders, length)
+      song = Desk(faders, length)
       []
     }
     :load(fader, page) => {
@@ -28,13 +28,29 @@ fn run(edit song: Mix?, command: Command) -> List<Text> fails Refusal {
       []
     }
     :curve(fader, from, until) => {
-      page = opened(edit song).page(fader, from, until, moves_per_page)
+      page = opened(edit song).mix.page(fader, from, until, moves_per_page)
       ["{page.until}"] + page.moves.map(move => "{move.at}:{move.level}")
+    }
+    :play(until) => {
+      opened(edit song).play(until)
+      []
+    }
+    :locate(frame) => {
+      opened(edit song).locate(frame)
+      []
+    }
+    :motors(speed) => {
+      opened(edit song).motor_speed = speed
+      []
+    }
+    :sliders => {
+      desk = opened(edit song)
+      ["{desk.position}"] + desk.sliders.map(slider => "{slider.position}:{slider.motion.name}")
     }
   }
 }
 
-fn opened(edit song: Mix?) -> edit Mix fails Refusal {
-  edit mix = song else fail :no_song
-  mix
+fn opened(edit song: Desk?) -> edit Desk fails Refusal {
+  edit desk = song else fail :no_song
+  desk
 }

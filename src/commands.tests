@@ -1,4 +1,4 @@
-type Studio { song: Mix? = none }
+type Studio { song: Desk? = none }
 
 // Returns the reply without its id, as in "ok 100 0:5" or "error no_song".
 fn Studio.ask(edit self, command: Str) -> Text {
@@ -67,4 +67,32 @@ test "a bad load is refused, and changes nothing" {
 test "nothing works until a song is open" {
   var studio = Studio {}
   expect studio.ask("curve 0 0 1") == "error no_song"
+}
+
+// ## Playing
+
+test "a motor chases the mix at its own speed, and stops when it gets there" {
+  var studio = studio_after(["song 2 100", "load 0 100 0:95 20:50", "load 1 100 0:1000", "play 5"])
+  expect studio.ask("sliders") == "ok 5 50:driven 50:driven"
+  studio.do(["play 20"])
+  expect studio.ask("sliders") == "ok 20 95:still 200:driven"
+  studio.do(["motors 3", "play 22"])
+  expect studio.ask("sliders") == "ok 22 89:driven 206:driven"
+}
+
+test "after a jump, a slider has to travel to its new level" {
+  var studio = studio_after(["song 1 100", "load 0 100 0:20 50:900", "play 10", "locate 60"])
+  expect studio.ask("sliders") == "ok 60 20:still"
+  studio.do(["play 100"])
+  expect studio.ask("sliders") == "ok 100 420:driven"
+  expect studio.ask("curve 0 0 100") == "ok 100 0:20 50:900"
+}
+
+test "the song plays only forward, and only to its end" {
+  var studio = studio_after(["play 10"])
+  expect studio.ask("play 10") == "ok"
+  expect studio.ask("play 9") == "error passed"
+  expect studio.ask("play 101") == "error past_end"
+  expect studio.ask("locate 101") == "error past_end"
+  expect studio.ask("motors 0") == "error bad_arguments"
 }

@@ -10,7 +10,7 @@ import net
 import serving
 import tasks
 import ./commands
-import ./mix { Mix }
+import ./desk { Desk }
 import ./protocol
 import ./senders { Senders }
 
@@ -24,7 +24,7 @@ data Options is cli.Cli {
 // Handles one datagram at a time, so no request sees another half done. Returns true if it was
 // canceled, and false if the socket failed.
 fn serve(socket: net.Socket) -> Bool {
-  var song: Mix? = none, senders = Senders<net.Peer>(), datagram = List<u8>()
+  var song: Desk? = none, senders = Senders<net.Peer>(), datagram = List<u8>()
   loop {
     datagram.clear()
     match Udp.receive(socket, edit datagram, max_datagram_size) {

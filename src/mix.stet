@@ -15,6 +15,8 @@ pub fn Mix.new(faders: FaderCount, length: SongLength) -> Mix {
   Mix { length, curves: List.filled(faders, List.filled(length, Level(0))) }
 }
 
+pub fn Mix.level(self, fader: Size, frame: Frame) -> Level { @curves[fader][frame] }
+
 pub fn Mix.check_stretch(self, fader: Fader, from: Frame, until: Frame) {
   if fader >= @curves.size { fail Refusal.no_such_fader }
   if from >= until { fail Refusal.out_of_order }
@@ -44,7 +46,7 @@ pub fn Mix.page(self, fader: Fader, from: Frame, until: Frame, max_moves: Size) 
 
   var moves = List<Move>()
   for at in from..until {
-    level = @curves[fader][at]
+    level = @level(fader, at)
     if moves.last()?.level == level { continue }
     if moves.size == max_moves { return Page { moves, until: at } }
     moves.push(Move { at, level })

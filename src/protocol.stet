@@ -1,7 +1,7 @@
 // Reads requests. README.md describes them.
 import ./mix { Move, Page }
 import ./refusal { Refusal }
-import ./units { Fader, FaderCount, Frame, Level, SongLength }
+import ./units { Fader, FaderCount, Frame, Level, SongLength, Speed }
 
 const max_request_size = 8192
 
@@ -12,6 +12,10 @@ pub type Command =
   | song(faders: FaderCount, length: SongLength)
   | load(fader: Fader, page: Page)
   | curve(fader: Fader, from: Frame, until: Frame)
+  | play(until: Frame)
+  | locate(Frame)
+  | motors(Speed)
+  | sliders
 
 // Returns none unless the datagram begins with a number. A reply never does, so two consoles can't
 // be set to answering each other forever.
@@ -34,12 +38,18 @@ pub fn parse_command(text: [u8]) -> Command fails Refusal {
     })
     ["curve", fader, from, until] =>
       :curve(parse_fader(fader), parse_frame(from), parse_frame(until))
+    ["play", until] => :play(parse_frame(until))
+    ["locate", frame] => :locate(parse_frame(frame))
+    ["motors", speed] => :motors(Speed.of(parse_number(speed)) else fail :bad_arguments)
+    ["sliders"] => :sliders
     [name, ..] if is_command(name) => fail :bad_arguments
     else => fail :unknown_command
   }
 }
 
-fn is_command(name: Str) -> Bool { name is "song" | "load" | "curve" }
+fn is_command(name: Str) -> Bool {
+  name is "song" | "load" | "curve" | "play" | "locate" | "motors" | "sliders"
+}
 
 fn parse_number(word: Str) -> Int { word.to_int() else fail Refusal.bad_arguments }
 

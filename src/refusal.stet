@@ -7,3 +7,4 @@ pub type Refusal =
   | no_such_fader
   | past_end      // A frame is beyond the end of the song.
   | out_of_order  // The frames in a request don't rise.
+  | passed        // The song position is already beyond that frame.

@@ -13,3 +13,6 @@ pub type SongLength = Int where 1 <= it <= max_frames
 
 // A place along a slider's travel. Equal distances are equal steps in decibels.
 pub type Level = Int where 0 <= it <= top
+
+// How far a motor can move its slider in one frame.
+pub type Speed = Int where 1 <= it <= top
