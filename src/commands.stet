@@ -24,11 +24,11 @@ fn run(edit song: Desk?, command: Command) -> List<Text> fails Refusal {
       []
     }
     :load(fader, page) => {
-      opened(edit song).load(fader, page)
+      opened(edit song).recorder.load(fader, page)
       []
     }
     :curve(fader, from, until) => {
-      page = opened(edit song).mix.page(fader, from, until, moves_per_page)
+      page = opened(edit song).recorder.mix.page(fader, from, until, moves_per_page)
       ["{page.until}"] + page.moves.map(move => "{move.at}:{move.level}")
     }
     :play(until) => {
@@ -36,7 +36,15 @@ fn run(edit song: Desk?, command: Command) -> List<Text> fails Refusal {
       []
     }
     :locate(frame) => {
-      opened(edit song).locate(frame)
+      opened(edit song).recorder.locate(frame)
+      []
+    }
+    :stop => {
+      opened(edit song).recorder.stop()
+      []
+    }
+    :finger(finger) => {
+      opened(edit song).recorder.script(finger)
       []
     }
     :motors(speed) => {
@@ -45,7 +53,8 @@ fn run(edit song: Desk?, command: Command) -> List<Text> fails Refusal {
     }
     :sliders => {
       desk = opened(edit song)
-      ["{desk.position}"] + desk.sliders.map(slider => "{slider.position}:{slider.motion.name}")
+      ["{desk.recorder.position}"]
+        + desk.sliders.map(slider => "{slider.position}:{slider.motion.name}")
     }
   }
 }

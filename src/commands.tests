@@ -96,3 +96,82 @@ test "the song plays only forward, and only to its end" {
   expect studio.ask("locate 101") == "error past_end"
   expect studio.ask("motors 0") == "error bad_arguments"
 }
+
+// ## Trimming
+
+test "a trim keeps the earlier moves under it, and then blends out" {
+  var studio = studio_after(["load 0 100 0:500 15:300 80:700", "trim 0 10 20 4 12:+100"])
+  studio.do(["play 100", "stop"])
+  expect studio.ask("curve 0 0 100")
+    == "ok 100 0:500 11:550 12:600 15:400 21:375 22:350 23:325 24:300 80:700"
+}
+
+test "a touched slider ignores the mix, and its motor takes over when the finger lifts" {
+  var studio = studio_after(["song 1 100", "load 0 100 0:50 12:900", "trim 0 10 20 1 15:0 16:-7"])
+  studio.do(["play 15"])
+  expect studio.ask("sliders") == "ok 15 50:touched"
+  studio.do(["play 20"])
+  expect studio.ask("sliders") == "ok 20 43:touched"
+  studio.do(["play 21"])
+  expect studio.ask("sliders") == "ok 21 53:driven"
+}
+
+test "a finger that rests on a lagging slider trims nothing" {
+  var studio = studio_after(["load 0 100 0:1000", "motors 1", "trim 0 10 20 5", "play 100", "stop"])
+  expect studio.ask("curve 0 0 100") == "ok 100 0:1000"
+}
+
+test "a stop or a jump lifts the finger, and finishes its blend" {
+  var studio = studio_after(["load 0 100 0:500", "trim 0 10 90 2 20:100", "play 12"])
+  studio.do([each("stop", "locate 0", "locate 50"), "play 100", "stop"])
+  expect studio.ask("curve 0 0 100") == "ok 100 0:500 11:510 12:520 13:510 14:500"
+}
+
+test "a jump keeps the fingers that are still ahead, and a stop drops them" {
+  var studio = studio_after(["trim 0 10 30 1 11:5", "trim 1 20 30 1 21:5", "locate 20", "play 40"])
+  studio.do(["trim 2 40 60 1 41:5", "stop", "play 100", "stop"])
+  expect studio.ask("curve 0 0 100") == "ok 100 0:0"
+  expect studio.ask("curve 1 0 100") == "ok 100 0:0 21:5 31:0"
+  expect studio.ask("curve 2 0 100") == "ok 100 0:0"
+}
+
+test "a blend ends with the song" {
+  var studio = studio_after(["trim 0 90 98 10 91:100", "play 100", "stop"])
+  expect studio.ask("curve 0 0 100") == "ok 100 0:0 91:100 99:90"
+}
+
+test "a finger that can't be played is refused" {
+  (command, reason) = each(
+    ("trim 0 29 40 5", "already_touched"),
+    ("trim 1 24 40 5", "passed"),
+    ("trim 1 30 101 5", "past_end"),
+    ("trim 4 30 40 5", "no_such_fader"),
+    ("trim 1 30 30 5", "out_of_order"),
+    ("trim 1 30 40 5 30:1", "out_of_order"),
+    ("trim 1 30 40 5 41:1", "out_of_order"),
+    ("trim 1 30 40 5 35:1 35:2", "out_of_order"),
+    ("trim 1 30 40 0", "bad_arguments"),
+    ("trim 1 30 40 5 35:-1024", "bad_arguments"),
+    ("trim 1 30 40", "bad_arguments"),
+    ("load 1 100 0:1", "recording"),
+  )
+  var studio = studio_after(["trim 0 20 30 5", "play 25"])
+  expect studio.ask(command) == "error {reason}"
+  expect studio.ask("trim 0 30 40 5") == "ok"
+}
+
+test "a pass has room for 4096 fingers" {
+  var studio = studio_after(["song 1 5000"])
+  for frame in 0..4096 { studio.do(["trim 0 {frame} {frame + 1} 1"]) }
+  expect studio.ask("trim 0 4096 4097 1") == "error too_many_fingers"
+}
+
+test "a pass that pushes a fader too far to keep track of is discarded" {
+  var studio = studio_after([])
+  for _ in 0..32 { studio.do(["trim 1 0 10 1 10:1023", "play 20", "locate 0"]) }
+  studio.do(["trim 0 0 10 1 1:5", "trim 1 0 10 1 10:1023", "play 10"])
+  expect studio.ask(each("play 20", "stop", "locate 0")) == "error too_far"
+  expect studio.ask("curve 0 0 100") == "ok 100 0:0"
+  studio.do(["play 100", "stop"])
+  expect studio.ask("curve 0 0 100") == "ok 100 0:0"
+}

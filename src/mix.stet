@@ -1,7 +1,8 @@
-// A mix has a curve for each fader, and a curve has a level for each frame of the song. Since no
+// A mix has a curve for each fader, and a curve has a setting for each frame of the song. Since no
 // frame depends on its neighbors, an edit can't disturb the frames around it.
+import ./finger { Finger }
 import ./refusal { Refusal }
-import ./units { Fader, FaderCount, Frame, Level, SongLength }
+import ./units { Fader, FaderCount, Frame, Level, Setting, SongLength, level_of }
 
 // The slider is at `level` from the frame `at` until its next move.
 pub data Move { at: Frame, level: Level }
@@ -9,13 +10,14 @@ pub data Move { at: Frame, level: Level }
 // The moves that make up a curve, from the first one's frame to just before `until`.
 pub data Page { moves: List<Move>, until: Frame }
 
-pub type Mix { pub readonly length: SongLength, curves: List<List<Level>> }
+// A copy of a mix shares its curves, until one of them is edited.
+pub type Mix { pub readonly length: SongLength, curves: List<Frozen<List<Setting>>> }
 
 pub fn Mix.new(faders: FaderCount, length: SongLength) -> Mix {
-  Mix { length, curves: List.filled(faders, List.filled(length, Level(0))) }
+  Mix { length, curves: List.filled(faders, Frozen.of(List.filled(length, Setting(0)))) }
 }
 
-pub fn Mix.level(self, fader: Size, frame: Frame) -> Level { @curves[fader][frame] }
+pub fn Mix.level(self, fader: Size, frame: Frame) -> Level { level_of(@curves[fader].value[frame]) }
 
 pub fn Mix.check_stretch(self, fader: Fader, from: Frame, until: Frame) {
   if fader >= @curves.size { fail Refusal.no_such_fader }
@@ -29,9 +31,11 @@ pub fn Mix.load(edit self, fader: Fader, page: Page) {
   @check_stretch(fader, first.at, page.until)
   if not page.is_in_order() { fail Refusal.out_of_order }
 
-  for index, move in page.moves {
-    for frame in move.at..page.end_of_move(index) { @curves[fader][frame] = move.level }
-  }
+  @curves[fader].edit_value(curve => {
+    for index, move in page.moves {
+      for frame in move.at..page.end_of_move(index) { curve[frame] = Setting(move.level) }
+    }
+  })
 }
 
 fn Page.end_of_move(self, index: Size) -> Frame { @moves.get(index + 1)?.at else @until }
@@ -53,4 +57,17 @@ pub fn Mix.page(self, fader: Fader, from: Frame, until: Frame, max_moves: Size) 
   }
 
   Page { moves, until }
+}
+
+// Records as much of a finger's passage and blend as lies in `from..until`.
+pub fn Mix.record(edit self, finger: Finger, from: Frame, until: Frame) {
+  first = max(from, finger.from)
+  end = min(until, finger.blend_end())
+  if first >= end { return }
+
+  @curves[finger.fader].edit_value(curve => {
+    for frame in first..end {
+      curve[frame] = Setting.of(finger.recorded(curve[frame], frame)) else fail Refusal.too_far
+    }
+  })
 }

@@ -1,7 +1,8 @@
 // Reads requests. README.md describes them.
+import ./finger { Finger, Waypoint }
 import ./mix { Move, Page }
 import ./refusal { Refusal }
-import ./units { Fader, FaderCount, Frame, Level, SongLength, Speed }
+import ./units { Blend, Fader, FaderCount, Frame, Level, Offset, SongLength, Speed }
 
 const max_request_size = 8192
 
@@ -14,6 +15,8 @@ pub type Command =
   | curve(fader: Fader, from: Frame, until: Frame)
   | play(until: Frame)
   | locate(Frame)
+  | stop
+  | finger(Finger)
   | motors(Speed)
   | sliders
 
@@ -40,6 +43,8 @@ pub fn parse_command(text: [u8]) -> Command fails Refusal {
       :curve(parse_fader(fader), parse_frame(from), parse_frame(until))
     ["play", until] => :play(parse_frame(until))
     ["locate", frame] => :locate(parse_frame(frame))
+    ["stop"] => :stop
+    ["trim", ..] => :finger(parse_finger(words[1..]))
     ["motors", speed] => :motors(Speed.of(parse_number(speed)) else fail :bad_arguments)
     ["sliders"] => :sliders
     [name, ..] if is_command(name) => fail :bad_arguments
@@ -48,7 +53,7 @@ pub fn parse_command(text: [u8]) -> Command fails Refusal {
 }
 
 fn is_command(name: Str) -> Bool {
-  name is "song" | "load" | "curve" | "play" | "locate" | "motors" | "sliders"
+  name is "song" | "load" | "curve" | "play" | "locate" | "stop" | "motors" | "sliders"
 }
 
 fn parse_number(word: Str) -> Int { word.to_int() else fail Refusal.bad_arguments }
@@ -66,4 +71,20 @@ fn parse_pair(word: Str) -> (Frame, Int) {
 fn parse_move(word: Str) -> Move {
   (at, level) = parse_pair(word)
   Move { at, level: Level.of(level) else fail Refusal.bad_arguments }
+}
+
+fn parse_waypoint(word: Str) -> Waypoint {
+  (at, value) = parse_pair(word)
+  Waypoint { at, value: Offset.of(value) else fail Refusal.bad_arguments }
+}
+
+fn parse_finger(words: [Str]) -> Finger {
+  [fader, from, until, blend, ..] = words else fail Refusal.bad_arguments
+  Finger(
+    parse_fader(fader),
+    parse_frame(from),
+    parse_frame(until),
+    Blend.of(parse_number(blend)) else fail Refusal.bad_arguments,
+    words[4..].map(parse_waypoint),
+  )
 }

@@ -5,6 +5,10 @@ pub type Refusal =
   | too_large      // The request has too many bytes.
   | no_song
   | no_such_fader
-  | past_end      // A frame is beyond the end of the song.
-  | out_of_order  // The frames in a request don't rise.
-  | passed        // The song position is already beyond that frame.
+  | past_end         // A frame is beyond the end of the song.
+  | out_of_order     // The frames in a request don't rise.
+  | passed           // The song position is already beyond that frame.
+  | recording        // A finger has landed, and its pass hasn't been stopped.
+  | already_touched  // Another finger is on that slider for part of the passage.
+  | too_many_fingers
+  | too_far  // A fader was pushed further past an end stop than a Setting can hold.

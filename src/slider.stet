@@ -1,15 +1,34 @@
-// One physical slider and its motor.
-import ./units { Level, Speed }
+// One physical slider, with its motor and its touch sensor.
+import ./finger { Finger }
+import ./units { Frame, Level, Speed }
 
-// What moved the slider in the latest frame.
-pub type Motion = still | driven
+// What had the slider in the latest frame. The motor is only powered if that's `driven`.
+pub type Motion = still | driven | touched
 
-pub type Slider { pub readonly position: Level = 0, pub readonly motion: Motion = :still }
+pub type Slider {
+  pub readonly position: Level = 0,
+  pub readonly motion: Motion = :still,
+  grabbed_at: Level = 0,  // Where the latest finger found it.
+}
 
 pub fn Slider.new() -> Slider { Slider {} }
 
-// Simulates one frame, in which the mix calls for the level `target`.
-pub fn Slider.step(edit self, target: Level, speed: Speed) {
+// Simulates one frame, in which the mix calls for the level `target`. `fingers` are those that
+// are scripted for this slider.
+pub fn Slider.step(edit self, frame: Frame, fingers: [Finger], target: Level, speed: Speed) {
+  match fingers.first_where(finger => finger.is_down(frame)) {
+    some(finger) => @follow(finger, frame)
+    none => @drive(target, speed)
+  }
+}
+
+fn Slider.follow(edit self, finger: Finger, frame: Frame) {
+  if frame == finger.from { @grabbed_at = @position }
+  @motion = :touched
+  @position = finger.slider_position(@grabbed_at, frame)
+}
+
+fn Slider.drive(edit self, target: Level, speed: Speed) {
   @motion = if @position == target { :still } else { :driven }
   @position += (target - @position).clamp(-speed, speed)
 }

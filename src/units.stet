@@ -16,3 +16,16 @@ pub type Level = Int where 0 <= it <= top
 
 // How far a motor can move its slider in one frame.
 pub type Speed = Int where 1 <= it <= top
+
+// A distance along the travel, up or down.
+pub type Offset = Int where -top <= it <= top
+
+// Where a fader would be if it had no end stops. Curves hold these, and not Levels, so that a fader
+// that's pushed past a stop comes back to the right place. There's room for 30 times the travel.
+pub type Setting = i16
+
+// How many frames a change takes to fade back into the earlier pass.
+pub type Blend = Int where 1 <= it <= 1000
+
+// The end stops.
+pub fn level_of(setting: Int) -> Level { setting.clamp(0, top) }

@@ -1,0 +1,79 @@
+// Merges the fingers' moves into the mix as the song plays. It knows nothing of the sliders, so a
+// motor's lag can't get into a recording.
+//
+// A pass is everything that's played until the song stops or jumps.
+import ./finger { Finger }
+import ./mix { Mix, Page }
+import ./refusal { Refusal }
+import ./units { Fader, FaderCount, Frame, SongLength }
+
+const max_fingers = 4096  // In one pass.
+
+pub type Recorder {
+  pub readonly mix: Mix,
+  pub readonly position: Frame = 0,  // The next frame to be played.
+  pub readonly fingers: List<Finger> = [],
+  earlier: Mix,  // The mix as it was before this pass.
+}
+
+pub fn Recorder.new(faders: FaderCount, length: SongLength) -> Recorder {
+  mix = Mix(faders, length)
+  Recorder { mix, earlier: mix }
+}
+
+fn Recorder.check_no_finger_has_landed(self) {
+  if @fingers.any(finger => finger.from < @position) { fail Refusal.recording }
+}
+
+pub fn Recorder.load(edit self, fader: Fader, page: Page) {
+  @check_no_finger_has_landed()
+  @mix.load(fader, page)
+  @earlier = @mix
+}
+
+pub fn Recorder.script(edit self, take finger: Finger) {
+  @mix.check_stretch(finger.fader, finger.from, finger.until)
+  if finger.from < @position { fail Refusal.passed }
+  if @fingers.any(other => other.collides_with(finger)) { fail Refusal.already_touched }
+  if @fingers.size >= max_fingers { fail Refusal.too_many_fingers }
+  @fingers.push(finger)
+}
+
+// Records each frame from the song position to just before `until`.
+pub fn Recorder.play(edit self, until: Frame) {
+  if until < @position { fail Refusal.passed }
+  if until > @mix.length { fail Refusal.past_end }
+  @record(until)
+  @position = until
+}
+
+// Ends the pass. Fingers that are down lift here, and those that haven't landed are dropped.
+pub fn Recorder.stop(edit self) {
+  @fingers.retain(finger => finger.from < @position)
+  for edit finger in @fingers { finger.lift_by(@position) }
+
+  // The blends are finished now, though the song won't play through them.
+  @record(@mix.length)
+  @fingers.clear()
+  @earlier = @mix
+}
+
+// Ends the pass and jumps to a frame. Fingers that haven't landed, and are still ahead, are kept.
+pub fn Recorder.locate(edit self, frame: Frame) {
+  if frame > @mix.length { fail Refusal.past_end }
+  waiting = @fingers.filter(finger => finger.from >= max(@position, frame))
+  @stop()
+  @fingers = waiting
+  @position = frame
+}
+
+// If a fader is pushed too far to keep track of, this discards the whole pass.
+fn Recorder.record(edit self, until: Frame) {
+  {
+    for finger in @fingers { @mix.record(finger, @position, until) }
+  } catch refusal {
+    @mix = @earlier
+    @fingers.clear()
+    fail refusal
+  }
+}
