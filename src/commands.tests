@@ -152,6 +152,7 @@ test "a finger that can't be played is refused" {
     ("trim 1 30 40 5 35:1 35:2", "out_of_order"),
     ("trim 1 30 40 0", "bad_arguments"),
     ("trim 1 30 40 5 35:-1024", "bad_arguments"),
+    ("write 1 30 40 5 35:-1", "bad_arguments"),
     ("trim 1 30 40", "bad_arguments"),
     ("load 1 100 0:1", "recording"),
   )
@@ -174,4 +175,37 @@ test "a pass that pushes a fader too far to keep track of is discarded" {
   expect studio.ask("curve 0 0 100") == "ok 100 0:0"
   studio.do(["play 100", "stop"])
   expect studio.ask("curve 0 0 100") == "ok 100 0:0"
+}
+
+// ## Overwriting
+
+test "a write starts from the earlier pass, replaces it, and blends into it again" {
+  var studio = studio_after(["load 0 100 0:500 15:0 18:300 80:700", "write 0 10 20 4 12:700"])
+  studio.do(["play 100", "stop"])
+  expect studio.ask("curve 0 0 100")
+    == "ok 100 0:500 11:600 12:700 21:600 22:500 23:400 24:300 80:700"
+}
+
+test "a finger that rests on a lagging slider holds the level of the mix, and not the slider's" {
+  var studio = studio_after(["song 1 100", "load 0 100 0:800 15:0 18:800", "write 0 10 20 5"])
+  studio.do(["play 20"])
+  expect studio.ask("sliders") == "ok 20 100:touched"
+  studio.do(["stop"])
+  expect studio.ask("curve 0 0 100") == "ok 100 0:800"
+}
+
+test "a lagging slider and its recording meet at the finger's first waypoint" {
+  var studio = studio_after(["song 1 100", "load 0 100 0:800", "write 0 10 20 1 12:400", "play 12"])
+  expect studio.ask("sliders") == "ok 12 250:touched"
+  studio.do(["play 13"])
+  expect studio.ask("sliders") == "ok 13 400:touched"
+  expect studio.ask("curve 0 0 13") == "ok 13 0:800 11:600 12:400"
+}
+
+test "a finger that lands during a blend starts from there, whichever was scripted first" {
+  first = "write 0 10 20 4 11:400"
+  second = "write 0 22 30 2"
+  var studio = studio_after(each([first, second], [second, first]))
+  studio.do(["play 100", "stop"])
+  expect studio.ask("curve 0 0 100") == "ok 100 0:0 11:400 21:300 22:200 31:100 32:0"
 }

@@ -17,7 +17,9 @@ pub fn Mix.new(faders: FaderCount, length: SongLength) -> Mix {
   Mix { length, curves: List.filled(faders, Frozen.of(List.filled(length, Setting(0)))) }
 }
 
-pub fn Mix.level(self, fader: Size, frame: Frame) -> Level { level_of(@curves[fader].value[frame]) }
+pub fn Mix.setting(self, fader: Size, frame: Frame) -> Setting { @curves[fader].value[frame] }
+
+pub fn Mix.level(self, fader: Size, frame: Frame) -> Level { level_of(@setting(fader, frame)) }
 
 pub fn Mix.check_stretch(self, fader: Fader, from: Frame, until: Frame) {
   if fader >= @curves.size { fail Refusal.no_such_fader }

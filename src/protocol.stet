@@ -1,5 +1,5 @@
 // Reads requests. README.md describes them.
-import ./finger { Finger, Waypoint }
+import ./finger { Finger, Gesture, Waypoint }
 import ./mix { Move, Page }
 import ./refusal { Refusal }
 import ./units { Blend, Fader, FaderCount, Frame, Level, Offset, SongLength, Speed }
@@ -44,7 +44,8 @@ pub fn parse_command(text: [u8]) -> Command fails Refusal {
     ["play", until] => :play(parse_frame(until))
     ["locate", frame] => :locate(parse_frame(frame))
     ["stop"] => :stop
-    ["trim", ..] => :finger(parse_finger(words[1..]))
+    [name, ..] if Gesture.from_name(name) is some(gesture) =>
+      :finger(parse_finger(gesture, words[1..]))
     ["motors", speed] => :motors(Speed.of(parse_number(speed)) else fail :bad_arguments)
     ["sliders"] => :sliders
     [name, ..] if is_command(name) => fail :bad_arguments
@@ -78,9 +79,10 @@ fn parse_waypoint(word: Str) -> Waypoint {
   Waypoint { at, value: Offset.of(value) else fail Refusal.bad_arguments }
 }
 
-fn parse_finger(words: [Str]) -> Finger {
+fn parse_finger(gesture: Gesture, words: [Str]) -> Finger {
   [fader, from, until, blend, ..] = words else fail Refusal.bad_arguments
   Finger(
+    gesture,
     parse_fader(fader),
     parse_frame(from),
     parse_frame(until),

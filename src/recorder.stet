@@ -11,9 +11,9 @@ const max_fingers = 4096  // In one pass.
 
 pub type Recorder {
   pub readonly mix: Mix,
-  pub readonly position: Frame = 0,  // The next frame to be played.
-  pub readonly fingers: List<Finger> = [],
-  earlier: Mix,  // The mix as it was before this pass.
+  pub readonly position: Frame = 0,         // The next frame to be played.
+  pub readonly fingers: List<Finger> = [],  // Each records over those before it.
+  earlier: Mix,                             // The mix as it was before this pass.
 }
 
 pub fn Recorder.new(faders: FaderCount, length: SongLength) -> Recorder {
@@ -36,7 +36,7 @@ pub fn Recorder.script(edit self, take finger: Finger) {
   if finger.from < @position { fail Refusal.passed }
   if @fingers.any(other => other.collides_with(finger)) { fail Refusal.already_touched }
   if @fingers.size >= max_fingers { fail Refusal.too_many_fingers }
-  @fingers.push(finger)
+  @fingers.insert(@fingers.partition_point(other => other.from <= finger.from), finger)
 }
 
 // Records each frame from the song position to just before `until`.
@@ -70,7 +70,10 @@ pub fn Recorder.locate(edit self, frame: Frame) {
 // If a fader is pushed too far to keep track of, this discards the whole pass.
 fn Recorder.record(edit self, until: Frame) {
   {
-    for finger in @fingers { @mix.record(finger, @position, until) }
+    for edit finger in @fingers {
+      if @position <= finger.from < until { finger.land(@mix.setting(finger.fader, finger.from)) }
+      @mix.record(finger, @position, until)
+    }
   } catch refusal {
     @mix = @earlier
     @fingers.clear()
