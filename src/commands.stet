@@ -1,5 +1,6 @@
 // Carries out requests, and words their replies.
 import ./desk { Desk }
+import ./mix { Stretch }
 import ./protocol { Command, Request }
 import ./refusal { Refusal }
 
@@ -35,14 +36,9 @@ fn run(edit song: Desk?, command: Command) -> List<Text> fails Refusal {
       opened(edit song).play(until)
       []
     }
-    :locate(frame) => {
-      opened(edit song).recorder.locate(frame)
-      []
-    }
-    :stop => {
-      opened(edit song).recorder.stop()
-      []
-    }
+    :locate(frame) => opened(edit song).recorder.locate(frame).map(describe)
+    :stop => opened(edit song).recorder.stop().map(describe)
+    :undo => opened(edit song).recorder.undo().map(describe)
     :finger(finger) => {
       opened(edit song).recorder.script(finger)
       []
@@ -63,3 +59,5 @@ fn opened(edit song: Desk?) -> edit Desk fails Refusal {
   edit desk = song else fail :no_song
   desk
 }
+
+fn describe(stretch: Stretch) -> Text { "{stretch.fader}:{stretch.from}:{stretch.until}" }

@@ -140,7 +140,7 @@ test "a blend ends with the song" {
   expect studio.ask("curve 0 0 100") == "ok 100 0:0 91:100 99:90"
 }
 
-test "a finger that can't be played is refused" {
+test "a request that would spoil the pass is refused" {
   (command, reason) = each(
     ("trim 0 29 40 5", "already_touched"),
     ("trim 1 24 40 5", "passed"),
@@ -155,6 +155,7 @@ test "a finger that can't be played is refused" {
     ("write 1 30 40 5 35:-1", "bad_arguments"),
     ("trim 1 30 40", "bad_arguments"),
     ("load 1 100 0:1", "recording"),
+    ("undo", "recording"),
   )
   var studio = studio_after(["trim 0 20 30 5", "play 25"])
   expect studio.ask(command) == "error {reason}"
@@ -208,4 +209,41 @@ test "a finger that lands during a blend starts from there, whichever was script
   var studio = studio_after(each([first, second], [second, first]))
   studio.do(["play 100", "stop"])
   expect studio.ask("curve 0 0 100") == "ok 100 0:0 11:400 21:300 22:200 31:100 32:0"
+}
+
+// ## Undo
+
+test "passes are undone one at a time, and each reply says what was revised" {
+  var studio = studio_after(["load 0 100 0:500", "trim 0 10 20 1 11:50", "trim 2 0 9 1 1:7"])
+  studio.do(["play 50"])
+  expect studio.ask("locate 0") == "ok 0:11:21 2:1:10"
+  studio.do(["write 0 14 30 1 15:100", "play 50"])
+  expect studio.ask("stop") == "ok 0:15:31"
+  expect studio.ask("curve 0 0 100") == "ok 100 0:500 11:550 15:100 31:500"
+
+  expect studio.ask("undo") == "ok 0:15:31"
+  expect studio.ask("curve 0 0 100") == "ok 100 0:500 11:550 21:500"
+  expect studio.ask("undo") == "ok 0:11:21 2:1:10"
+  expect studio.ask("curve 0 0 100") == "ok 100 0:500"
+  expect studio.ask("undo") == "error nothing_to_undo"
+}
+
+test "a pass that changes nothing isn't a step to undo" {
+  var studio =
+    studio_after(["trim 0 10 20 1 11:50", "play 50", "locate 0", "trim 1 0 9 1", "play 50"])
+  expect studio.ask("stop") == "ok"
+  expect studio.ask("undo") == "ok 0:11:21"
+}
+
+test "an undo doesn't go back past a load" {
+  var studio = studio_after(["trim 0 10 20 1 11:50", "play 50", "stop", "load 1 100 0:9"])
+  expect studio.ask("undo") == "error nothing_to_undo"
+}
+
+test "the latest 100 passes can be undone" {
+  var studio = studio_after([])
+  for _ in 0..103 { studio.do(["trim 0 0 9 1 1:1", "play 50", "locate 0"]) }
+  for _ in 0..100 { studio.do(["undo"]) }
+  expect studio.ask("undo") == "error nothing_to_undo"
+  expect studio.ask("curve 0 0 100") == "ok 100 0:0 1:3 10:0"
 }

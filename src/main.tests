@@ -45,6 +45,19 @@ test "a repeated request gets the same reply, and a late one is refused" {
   })
 }
 
+test "a repeated undo takes back only one pass" {
+  with_server(() => {
+    pass = ["trim 0 0 9 1 1:5", "play 50", "locate 0"]
+    commands: List<Str> = ["song 1 100"]
+    for id, command in commands + pass + pass {
+      expect send("studio", "{id} {command}").starts_with("ok")
+    }
+
+    for _ in 0..2 { expect send("studio", "7 undo") == "ok 7 0:1:10\n" }
+    expect send("studio", "8 curve 0 0 100") == "ok 8 100 0:0 1:5 10:0\n"
+  })
+}
+
 test "the server stops cleanly when it's told to" {
   with_server(() => {
     since = checkpoint()

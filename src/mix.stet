@@ -10,12 +10,17 @@ pub data Move { at: Frame, level: Level }
 // The moves that make up a curve, from the first one's frame to just before `until`.
 pub data Page { moves: List<Move>, until: Frame }
 
+// A stretch of one fader's curve.
+pub data Stretch { fader: Size, from: Size, until: Size }
+
 // A copy of a mix shares its curves, until one of them is edited.
 pub type Mix { pub readonly length: SongLength, curves: List<Frozen<List<Setting>>> }
 
 pub fn Mix.new(faders: FaderCount, length: SongLength) -> Mix {
   Mix { length, curves: List.filled(faders, Frozen.of(List.filled(length, Setting(0)))) }
 }
+
+pub fn Mix.faders(self) -> Size { @curves.size }
 
 pub fn Mix.setting(self, fader: Size, frame: Frame) -> Setting { @curves[fader].value[frame] }
 
@@ -72,4 +77,22 @@ pub fn Mix.record(edit self, finger: Finger, from: Frame, until: Frame) {
       curve[frame] = Setting.of(finger.recorded(curve[frame], frame)) else fail Refusal.too_far
     }
   })
+}
+
+// For each fader that differs from another version of this mix, returns the shortest stretch that
+// has all of the differences.
+pub fn Mix.differences(self, other: Mix) -> List<Stretch> {
+  var stretches = List<Stretch>()
+  for fader, curve in @curves {
+    ours = curve.value
+    theirs = other.curves[fader].value
+    if ours == theirs { continue }
+
+    var from = 0, until = ours.size
+    while from < until and ours[from] == theirs[from] { from += 1 }
+    while from < until and ours[until - 1] == theirs[until - 1] { until -= 1 }
+    stretches.push(Stretch { fader, from, until })
+  }
+
+  stretches
 }

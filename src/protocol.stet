@@ -16,6 +16,7 @@ pub type Command =
   | play(until: Frame)
   | locate(Frame)
   | stop
+  | undo
   | finger(Finger)
   | motors(Speed)
   | sliders
@@ -44,6 +45,7 @@ pub fn parse_command(text: [u8]) -> Command fails Refusal {
     ["play", until] => :play(parse_frame(until))
     ["locate", frame] => :locate(parse_frame(frame))
     ["stop"] => :stop
+    ["undo"] => :undo
     [name, ..] if Gesture.from_name(name) is some(gesture) =>
       :finger(parse_finger(gesture, words[1..]))
     ["motors", speed] => :motors(Speed.of(parse_number(speed)) else fail :bad_arguments)
@@ -54,7 +56,7 @@ pub fn parse_command(text: [u8]) -> Command fails Refusal {
 }
 
 fn is_command(name: Str) -> Bool {
-  name is "song" | "load" | "curve" | "play" | "locate" | "stop" | "motors" | "sliders"
+  name is "song" | "load" | "curve" | "play" | "locate" | "stop" | "undo" | "motors" | "sliders"
 }
 
 fn parse_number(word: Str) -> Int { word.to_int() else fail Refusal.bad_arguments }

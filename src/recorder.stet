@@ -3,17 +3,20 @@
 //
 // A pass is everything that's played until the song stops or jumps.
 import ./finger { Finger }
-import ./mix { Mix, Page }
+import ./mix { Mix, Page, Stretch }
 import ./refusal { Refusal }
-import ./units { Fader, FaderCount, Frame, SongLength }
+import ./units { Fader, FaderCount, Frame, SongLength, max_faders, max_frames }
 
 const max_fingers = 4096  // In one pass.
+const max_undo_depth = 100
+const max_settings_kept_for_undo = 4 * max_faders * max_frames  // About 370 MB.
 
 pub type Recorder {
   pub readonly mix: Mix,
-  pub readonly position: Frame = 0,         // The next frame to be played.
+  pub readonly position: Frame = 0,  // The next frame to be played.
   pub readonly fingers: List<Finger> = [],  // Each records over those before it.
-  earlier: Mix,                             // The mix as it was before this pass.
+  earlier: Mix,  // The mix as it was before this pass.
+  history: List<Mix> = [],  // The mix as it was before each of the latest passes, oldest first.
 }
 
 pub fn Recorder.new(faders: FaderCount, length: SongLength) -> Recorder {
@@ -25,10 +28,12 @@ fn Recorder.check_no_finger_has_landed(self) {
   if @fingers.any(finger => finger.from < @position) { fail Refusal.recording }
 }
 
+// An undo never goes back past a load, since that would lose what was loaded.
 pub fn Recorder.load(edit self, fader: Fader, page: Page) {
   @check_no_finger_has_landed()
   @mix.load(fader, page)
   @earlier = @mix
+  @history.clear()
 }
 
 pub fn Recorder.script(edit self, take finger: Finger) {
@@ -48,23 +53,46 @@ pub fn Recorder.play(edit self, until: Frame) {
 }
 
 // Ends the pass. Fingers that are down lift here, and those that haven't landed are dropped.
-pub fn Recorder.stop(edit self) {
+// Returns what the pass revised.
+pub fn Recorder.stop(edit self) -> List<Stretch> {
   @fingers.retain(finger => finger.from < @position)
   for edit finger in @fingers { finger.lift_by(@position) }
 
   // The blends are finished now, though the song won't play through them.
   @record(@mix.length)
   @fingers.clear()
-  @earlier = @mix
+
+  revised = @mix.differences(@earlier)
+  if not revised.is_empty() {
+    if @history.size >= undo_depth(@mix) { _ = @history.remove(0) }
+    @history.push(replace(edit @earlier, @mix))
+  }
+
+  revised
+}
+
+// Any pass might change every curve, so the largest songs keep fewer.
+fn undo_depth(mix: Mix) -> Int {
+  min(max_undo_depth, max_settings_kept_for_undo / (mix.faders() * mix.length))
+}
+
+// Takes back the latest pass that changed anything, and returns what that revised.
+pub fn Recorder.undo(edit self) -> List<Stretch> {
+  @check_no_finger_has_landed()
+  @earlier = @history.pop() else fail Refusal.nothing_to_undo
+  revised = @mix.differences(@earlier)
+  @mix = @earlier
+  revised
 }
 
 // Ends the pass and jumps to a frame. Fingers that haven't landed, and are still ahead, are kept.
-pub fn Recorder.locate(edit self, frame: Frame) {
+pub fn Recorder.locate(edit self, frame: Frame) -> List<Stretch> {
   if frame > @mix.length { fail Refusal.past_end }
   waiting = @fingers.filter(finger => finger.from >= max(@position, frame))
-  @stop()
+  revised = @stop()
   @fingers = waiting
   @position = frame
+  revised
 }
 
 // If a fader is pushed too far to keep track of, this discards the whole pass.

@@ -12,3 +12,4 @@ pub type Refusal =
   | already_touched  // Another finger is on that slider for part of the passage.
   | too_many_fingers
   | too_far  // A fader was pushed further past an end stop than a Setting can hold.
+  | nothing_to_undo
