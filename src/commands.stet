@@ -39,6 +39,10 @@ fn run(edit song: Desk?, command: Command) -> List<Text> fails Refusal {
     :locate(frame) => opened(edit song).recorder.locate(frame).map(describe)
     :stop => opened(edit song).recorder.stop().map(describe)
     :undo => opened(edit song).recorder.undo().map(describe)
+    :group(master, members) => {
+      opened(edit song).recorder.group(master, members)
+      []
+    }
     :finger(finger) => {
       opened(edit song).recorder.script(finger)
       []

@@ -247,3 +247,66 @@ test "the latest 100 passes can be undone" {
   expect studio.ask("undo") == "error nothing_to_undo"
   expect studio.ask("curve 0 0 100") == "ok 100 0:0 1:3 10:0"
 }
+
+// ## Groups
+
+// Fader 0 is the master of 1 and 2, and 3 is on its own.
+fn studio_with_group(commands: [Str]) -> Studio {
+  var studio = studio_after(["load 0 100 0:500", "load 1 100 0:1000", "load 2 100 0:100"])
+  studio.do(["group 0 1 2"])
+  studio.do(commands)
+  studio
+}
+
+test "members that hit either end stop come back to their own levels" {
+  var studio = studio_with_group(["ride 0 10 20 1 11:200 12:-300 13:10", "play 100"])
+  expect studio.ask("stop") == "ok 0:11:21 1:11:21 2:11:21"
+  expect studio.ask("curve 0 0 100") == "ok 100 0:500 11:700 12:200 13:510 21:500"
+  expect studio.ask("curve 1 0 100") == "ok 100 0:1000 11:1023 12:700 13:1010 21:1000"
+  expect studio.ask("curve 2 0 100") == "ok 100 0:100 11:300 12:0 13:110 21:100"
+}
+
+test "a group keeps its balance when it's brought back in a later pass" {
+  offset = each(333, -333, 1023)
+  var studio = studio_with_group(["ride 0 10 40 7 23:{offset}", "play 100", "locate 0"])
+  studio.do(["ride 0 10 40 7 23:{-offset}", "play 100", "stop"])
+  expect studio.ask("curve 0 0 100") == "ok 100 0:500"
+  expect studio.ask("curve 1 0 100") == "ok 100 0:1000"
+  expect studio.ask("curve 2 0 100") == "ok 100 0:100"
+}
+
+test "a member's motor follows its master, unless a finger holds the member" {
+  var studio = studio_with_group(["motors 1023", "write 1 5 30 1", "ride 0 10 50 1 11:-50"])
+  studio.do(["play 12"])
+  expect studio.ask("sliders") == "ok 12 450:touched 1000:touched 50:driven 0:still"
+  studio.do(["play 100", "stop"])
+  expect studio.ask("curve 1 0 100") == "ok 100 0:1000 31:950 51:1000"
+}
+
+test "a trim on a master changes only the master" {
+  var studio = studio_with_group(["trim 0 10 20 1 11:5", "play 100"])
+  expect studio.ask("stop") == "ok 0:11:21"
+}
+
+test "a fader is in one group at most" {
+  (command, reason) = each(
+    ("group 3 1", "already_grouped"),
+    ("group 3 0", "already_grouped"),
+    ("group 1 3", "already_grouped"),
+    ("group 0 1 1", "bad_arguments"),
+    ("group 0 0", "bad_arguments"),
+    ("group 0 4", "no_such_fader"),
+    ("ride 1 10 20 1", "not_a_master"),
+  )
+  var studio = studio_with_group([])
+  expect studio.ask(command) == "error {reason}"
+}
+
+test "a group can be changed or dissolved, except while a ride is scripted" {
+  var studio = studio_with_group(["group 0 3", "ride 0 10 20 1 11:5"])
+  expect studio.ask("group 0 1") == "error riding"
+  studio.do(["play 100"])
+  expect studio.ask("stop") == "ok 0:11:21 3:11:21"
+  studio.do(["group 0", "group 3 0", "locate 0"])
+  expect studio.ask("ride 0 10 20 1") == "error not_a_master"
+}

@@ -5,6 +5,7 @@ import ./units { Blend, Fader, Frame, Level, Offset, Setting, level_of }
 pub type Gesture =
   | write  // Replaces the earlier pass. Its waypoints are levels.
   | trim   // Adds to the earlier pass. Its waypoints are offsets.
+  | ride   // Trims a master, and each member of its group by the same amount.
 
 // The finger gets to `value` at the frame `at`, in a straight line from the waypoint before.
 pub data Waypoint { at: Frame, value: Offset }
@@ -17,6 +18,7 @@ pub type Finger {
   pub readonly until: Frame,
   pub readonly blend: Blend,
   path: List<Waypoint>,
+  members: List<Fader> = [],  // The other faders that a ride moves.
   found: Setting = 0,  // What the mix had when it landed, which is where a write starts from.
 }
 
@@ -33,6 +35,12 @@ pub fn Finger.new(
   is_rising = every index in 1..path.size { path[index - 1].at < path[index].at }
   if not is_in_passage or not is_rising { fail Refusal.out_of_order }
   Finger { gesture, fader, from, until, blend, path }
+}
+
+pub fn Finger.lead(edit self, take members: List<Fader>) { @members = members }
+
+pub fn Finger.moves(self, fader: Size) -> Bool {
+  fader == @fader or @members.any(member => member == fader)
 }
 
 pub fn Finger.is_down(self, frame: Frame) -> Bool { @from <= frame < @until }
@@ -67,7 +75,7 @@ fn Finger.path_value(self, start: Int, frame: Frame) -> Int {
 pub fn Finger.slider_position(self, grabbed_at: Level, frame: Frame) -> Level {
   match @gesture {
     :write => level_of(@path_value(grabbed_at, frame))
-    :trim => level_of(grabbed_at + @path_value(0, frame))
+    :trim | :ride => level_of(grabbed_at + @path_value(0, frame))
   }
 }
 
@@ -75,7 +83,7 @@ pub fn Finger.slider_position(self, grabbed_at: Level, frame: Frame) -> Level {
 pub fn Finger.recorded(self, earlier: Setting, frame: Frame) -> Int {
   change = match @gesture {
     :write => @path_value(@found, frame) - earlier
-    :trim => @path_value(0, frame)
+    :trim | :ride => @path_value(0, frame)
   }
 
   earlier + @faded(change, frame)

@@ -72,11 +72,14 @@ pub fn Mix.record(edit self, finger: Finger, from: Frame, until: Frame) {
   end = min(until, finger.blend_end())
   if first >= end { return }
 
-  @curves[finger.fader].edit_value(curve => {
-    for frame in first..end {
-      curve[frame] = Setting.of(finger.recorded(curve[frame], frame)) else fail Refusal.too_far
-    }
-  })
+  for fader, edit shared_curve in @curves {
+    if not finger.moves(fader) { continue }
+    shared_curve.edit_value(curve => {
+      for frame in first..end {
+        curve[frame] = Setting.of(finger.recorded(curve[frame], frame)) else fail Refusal.too_far
+      }
+    })
+  }
 }
 
 // For each fader that differs from another version of this mix, returns the shortest stretch that

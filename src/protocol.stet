@@ -17,6 +17,7 @@ pub type Command =
   | locate(Frame)
   | stop
   | undo
+  | group(master: Fader, members: List<Fader>)
   | finger(Finger)
   | motors(Speed)
   | sliders
@@ -46,6 +47,7 @@ pub fn parse_command(text: [u8]) -> Command fails Refusal {
     ["locate", frame] => :locate(parse_frame(frame))
     ["stop"] => :stop
     ["undo"] => :undo
+    ["group", master, ..] => :group(parse_fader(master), words[2..].map(parse_fader))
     [name, ..] if Gesture.from_name(name) is some(gesture) =>
       :finger(parse_finger(gesture, words[1..]))
     ["motors", speed] => :motors(Speed.of(parse_number(speed)) else fail :bad_arguments)
@@ -56,7 +58,8 @@ pub fn parse_command(text: [u8]) -> Command fails Refusal {
 }
 
 fn is_command(name: Str) -> Bool {
-  name is "song" | "load" | "curve" | "play" | "locate" | "stop" | "undo" | "motors" | "sliders"
+  name is "song" | "load" | "curve" | "play" | "locate" | "stop" | "undo" | "group" | "motors"
+    | "sliders"
 }
 
 fn parse_number(word: Str) -> Int { word.to_int() else fail Refusal.bad_arguments }

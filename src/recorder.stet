@@ -3,6 +3,7 @@
 //
 // A pass is everything that's played until the song stops or jumps.
 import ./finger { Finger }
+import ./groups { Groups }
 import ./mix { Mix, Page, Stretch }
 import ./refusal { Refusal }
 import ./units { Fader, FaderCount, Frame, SongLength, max_faders, max_frames }
@@ -13,9 +14,10 @@ const max_settings_kept_for_undo = 4 * max_faders * max_frames  // About 370 MB.
 
 pub type Recorder {
   pub readonly mix: Mix,
-  pub readonly position: Frame = 0,  // The next frame to be played.
+  pub readonly position: Frame = 0,         // The next frame to be played.
   pub readonly fingers: List<Finger> = [],  // Each records over those before it.
-  earlier: Mix,  // The mix as it was before this pass.
+  groups: Groups = Groups(),
+  earlier: Mix,             // The mix as it was before this pass.
   history: List<Mix> = [],  // The mix as it was before each of the latest passes, oldest first.
 }
 
@@ -36,13 +38,24 @@ pub fn Recorder.load(edit self, fader: Fader, page: Page) {
   @history.clear()
 }
 
+pub fn Recorder.group(edit self, master: Fader, members: [Fader]) {
+  if ([master] + members).any(fader => fader >= @mix.faders()) { fail Refusal.no_such_fader }
+  if @fingers.any(finger => finger.gesture is :ride) { fail Refusal.riding }
+  @groups.assign(master, members)
+}
+
 pub fn Recorder.script(edit self, take finger: Finger) {
   @mix.check_stretch(finger.fader, finger.from, finger.until)
   if finger.from < @position { fail Refusal.passed }
   if @fingers.any(other => other.collides_with(finger)) { fail Refusal.already_touched }
   if @fingers.size >= max_fingers { fail Refusal.too_many_fingers }
-  @fingers.insert(@fingers.partition_point(other => other.from <= finger.from), finger)
+  if finger.gesture is :ride { finger.lead(@groups.members(finger.fader)) }
+  @fingers.insert(@fingers.partition_point(other => layer(other) <= layer(finger)), finger)
 }
+
+// Rides are recorded first, so that a finger on a member has the last word over its master. After
+// that, a finger that lands later records over the blend of one that has lifted.
+fn layer(finger: Finger) -> (Bool, Frame) { (finger.gesture is not :ride, finger.from) }
 
 // Records each frame from the song position to just before `until`.
 pub fn Recorder.play(edit self, until: Frame) {

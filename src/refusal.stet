@@ -13,3 +13,6 @@ pub type Refusal =
   | too_many_fingers
   | too_far  // A fader was pushed further past an end stop than a Setting can hold.
   | nothing_to_undo
+  | not_a_master
+  | already_grouped  // A fader is in another group.
+  | riding           // Groups can't change while a ride is scripted.
