@@ -310,3 +310,25 @@ test "a group can be changed or dissolved, except while a ride is scripted" {
   studio.do(["group 0", "group 3 0", "locate 0"])
   expect studio.ask("ride 0 10 20 1") == "error not_a_master"
 }
+
+// ## Any request
+
+type Word = number(u8) | pair(u8, Int) | junk(List<u8>)
+
+test "whatever is sent, the reply is a line that says ok or error" (
+  requests: List<(u8, List<Word>)>,
+) {
+  names =
+    "song load curve play locate stop undo group write trim ride motors sliders".words().list()
+  var studio = studio_with_group([])
+  for (name, words) in requests {
+    arguments = words.map(word => match word {
+      :number(number) => "{number}"
+      :pair(frame, value) => "{frame}:{value}"
+      :junk(bytes) => bytes.utf8_lossy()
+    })
+
+    reply = studio.ask("{names[name % names.size]} {arguments.join(" ")}")
+    expect reply.lines().size == 1 and reply.words().first() is some("ok" | "error")
+  }
+}
