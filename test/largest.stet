@@ -1,0 +1,85 @@
+// Runs the built server over a real socket, with the largest song and the most fingers it allows.
+// The test runner sets PROGRAM and PORT.
+import exec
+import net
+import settings
+
+const faders = 128
+const length = 360_000
+const fingers = 4096
+
+type Client { socket: net.Socket, id: Int = 0 }
+
+// Returns the words of the reply that follow "ok ID".
+fn Client.ask(edit self, command: Str) -> Text {
+  @id += 1
+  if Udp.write(@socket, "{@id} {command}") is not :sent { panic("couldn't send {command}") }
+
+  var bytes = List<u8>()
+  :ok(_, _) = Udp.receive(@socket, edit bytes, 65_536) else panic("no reply to {command}")
+  reply = bytes.utf8_lossy()
+  (reply.strip_prefix("ok {@id}") else panic("{command} got {reply}")).trim()
+}
+
+fn Client.do(edit self, command: Str) { _ = @ask(command) }
+
+fn Client.check(edit self, command: Str, expected: Str) {
+  reply = @ask(command)
+  if reply != expected { panic("{command} got {reply}, and not {expected}") }
+}
+
+// The curve moves in every frame, so it takes the most pages there can be.
+fn busy_page(from: Int) -> Text {
+  "{from + 500} {List.filled_by(500, i => "{from + i}:{(from + i) % 1024}").join(" ")}"
+}
+
+fn load_song(edit client: Client) {
+  client.do("song {faders} {length}")
+  for fader in 1..faders { client.do("load {fader} {length} 0:{fader * 8}") }
+  for from in 0..length by 500 { client.do("load 0 {busy_page(from)}") }
+  client.do("group {List.filled_by(faders, fader => "{fader}").join(" ")}")
+}
+
+fn check_song_is_as_loaded(edit client: Client) {
+  for fader in 1..faders {
+    client.check("curve {fader} 0 {length}", "{length} 0:{fader * 8}")
+  }
+
+  for from in 0..length by 500 { client.check("curve 0 {from} {length}", busy_page(from)) }
+}
+
+// One finger after another rides every fader, each with the longest blend.
+fn ride_whole_song(edit client: Client, offset: Int) {
+  gap = length / fingers
+  for finger in 0..fingers {
+    from = finger * gap
+    client.do("ride 0 {from} {from + gap} 1000 {from + 10}:{offset}")
+  }
+
+  client.do("play {length}")
+  if client.ask("locate 0").words().count() != faders { panic("a fader wasn't revised") }
+}
+
+fn main() {
+  program = Env.get("PROGRAM") else panic("PROGRAM isn't set")
+  port = settings.port("PORT") else panic("PORT isn't set")
+  command = exec.any_program(program, ["--port", "{port}"])
+  :started(server) = exec.start(command, exec.Start { output: :pipe, error: :inherit })
+    else panic("the server didn't start")
+  if Exec.stream(server, :output)?.next() is none { panic("the server didn't start") }
+
+  :ok(socket) = Udp.connect("127.0.0.1", port) else panic("couldn't connect")
+  var client = Client { socket }
+  load_song(edit client)
+
+  ride_whole_song(edit client, 300)
+  ride_whole_song(edit client, -300)
+  check_song_is_as_loaded(edit client)
+
+  client.do("undo")
+  client.check("curve 1 180000 180001", "180001 180000:1023")
+  client.do("undo")
+  check_song_is_as_loaded(edit client)
+
+  if exec.stop(server, :term, 10s) is not :exited(0) { panic("the server didn't stop cleanly") }
+}
