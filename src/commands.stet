@@ -54,7 +54,7 @@ fn run(edit song: Desk?, command: Command) -> List<Text> fails Refusal {
     :sliders => {
       desk = opened(edit song)
       ["{desk.recorder.position}"]
-        + desk.sliders.map(slider => "{slider.position}:{slider.motion.name}")
+        + desk.sliders().map(slider => "{slider.position}:{slider.motion.name}")
     }
   }
 }

@@ -2,29 +2,31 @@
 // time passes only when it's told that the song has moved on.
 import ./recorder { Recorder }
 import ./slider { Slider }
-import ./units { FaderCount, Frame, SongLength, Speed }
+import ./units { FaderCount, Frame, SongLength, Speed, max_faders }
 
 const usual_motor_speed = 10  // About a second from one end stop to the other.
 
 pub type Desk {
   pub recorder: Recorder,
-  pub readonly sliders: List<Slider>,
+  bank: [Slider; max_faders],  // A song uses as many of these as it has faders.
   pub motor_speed: Speed = usual_motor_speed,
 }
 
 pub fn Desk.new(faders: FaderCount, length: SongLength) -> Desk {
-  Desk { recorder: Recorder(faders, length), sliders: List.filled(faders, Slider()) }
+  Desk { recorder: Recorder(faders, length), bank: [Slider(); max_faders] }
 }
+
+pub fn Desk.sliders(self) -> [Slider] { @bank[..@recorder.mix.faders()] }
 
 // Plays each frame from the song position to just before `until`.
 pub fn Desk.play(edit self, until: Frame) {
   from = @recorder.position
   @recorder.play(until)
 
-  for fader, edit slider in @sliders {
+  for fader in 0..@recorder.mix.faders() {
     fingers = @recorder.fingers.filter(finger => finger.fader == fader)
     for frame in from..until {
-      slider.step(frame, fingers, @recorder.mix.level(fader, frame), @motor_speed)
+      @bank[fader].step(frame, fingers, @recorder.mix.level(fader, frame), @motor_speed)
     }
   }
 }

@@ -180,7 +180,7 @@ fn play_on_both(session: Session, speed: Speed) -> List<List<Int>> {
       }
 
       expect desk.curves() == model.curves
-      expect desk.sliders.map(slider => Int(slider.position)) == model.sliders
+      expect desk.sliders().map(slider => Int(slider.position)) == model.sliders
     }
 
     revised = desk.recorder.stop()

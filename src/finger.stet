@@ -10,6 +10,9 @@ pub type Gesture =
 // The finger gets to `value` at the frame `at`, in a straight line from the waypoint before.
 pub data Waypoint { at: Frame, value: Offset }
 
+// The difference between two Settings.
+type Change = Int where -65_535 <= it <= 65_535
+
 // It lands at `from` and lifts at `until`. Its change then fades out over `blend` frames.
 pub type Finger {
   pub readonly gesture: Gesture,
@@ -21,6 +24,8 @@ pub type Finger {
   members: List<Fader> = [],  // The other faders that a ride moves.
   found: Setting = 0,  // What the mix had when it landed, which is where a write starts from.
 }
+  claim @from < @until
+  claim every point in @path { @from < point.at }
 
 pub fn Finger.new(
   gesture: Gesture,
@@ -55,10 +60,16 @@ pub fn Finger.blend_end(self) -> Int { @until + @blend }
 pub fn Finger.land(edit self, found: Setting) { @found = found }
 
 // Cuts the passage short, unless it has ended by `frame`.
-pub fn Finger.lift_by(edit self, frame: Frame) { @until = min(@until, frame) }
+pub fn Finger.lift_by(edit self, frame: Frame) {
+  proved require @from < frame
+
+  @until = min(@until, frame)
+}
 
 // Follows the path, which begins at `start`. Once the finger has lifted, the value stays as it was.
-fn Finger.path_value(self, start: Int, frame: Frame) -> Int {
+fn Finger.path_value(self, start: Setting, frame: Frame) -> Setting {
+  proved require @from <= frame
+
   now = min(frame, @until)
   next = @path.partition_point(point => point.at <= now)
   (since, value): (Frame, Int) = if @path.get(next - 1) is some(last) {
@@ -67,29 +78,33 @@ fn Finger.path_value(self, start: Int, frame: Frame) -> Int {
     (@from, start)
   }
 
-  goal = @path.get(next) else return value
-  value + (goal.value - value) * (now - since) / (goal.at - since)
+  goal = @path.get(next) else return Setting(value)
+  Setting(value + (goal.value - value) * (now - since) / (goal.at - since))
 }
 
 // Where the finger has its slider, if it found it at `grabbed_at`.
 pub fn Finger.slider_position(self, grabbed_at: Level, frame: Frame) -> Level {
+  proved require @is_down(frame)
+
   match @gesture {
-    :write => level_of(@path_value(grabbed_at, frame))
+    :write => level_of(@path_value(Setting(grabbed_at), frame))
     :trim | :ride => level_of(grabbed_at + @path_value(0, frame))
   }
 }
 
 // What to record at a frame of the passage or its blend, where the earlier pass has `earlier`.
 pub fn Finger.recorded(self, earlier: Setting, frame: Frame) -> Int {
+  proved require @from <= frame < @blend_end()
+
   change = match @gesture {
-    :write => @path_value(@found, frame) - earlier
-    :trim | :ride => @path_value(0, frame)
+    :write => Int(@path_value(@found, frame)) - earlier
+    :trim | :ride => Int(@path_value(0, frame))
   }
 
   earlier + @faded(change, frame)
 }
 
 // This rounds toward 0, so that equal and opposite changes cancel exactly.
-fn Finger.faded(self, change: Int, frame: Frame) -> Int {
+fn Finger.faded(self, change: Change, frame: Frame) -> Int {
   if frame <= @until { change } else { change * (@blend_end() - frame) / @blend }
 }

@@ -4,6 +4,8 @@
 //
 // It listens only on this machine. There's no sign-in, and on an open network a forged sender
 // could aim its long replies at someone else.
+must not panic
+
 import cli
 import io
 import net

@@ -2,7 +2,7 @@
 // frame depends on its neighbors, an edit can't disturb the frames around it.
 import ./finger { Finger }
 import ./refusal { Refusal }
-import ./units { Fader, FaderCount, Frame, Level, Setting, SongLength, level_of }
+import ./units { Fader, FaderCount, Frame, Level, Setting, SongLength, level_of, max_faders }
 
 // The slider is at `level` from the frame `at` until its next move.
 pub data Move { at: Frame, level: Level }
@@ -15,6 +15,8 @@ pub data Stretch { fader: Size, from: Size, until: Size }
 
 // A copy of a mix shares its curves, until one of them is edited.
 pub type Mix { pub readonly length: SongLength, curves: List<Frozen<List<Setting>>> }
+  claim 1 <= @curves.size <= max_faders
+  claim every curve in @curves { curve.value.size == @length }
 
 pub fn Mix.new(faders: FaderCount, length: SongLength) -> Mix {
   Mix { length, curves: List.filled(faders, Frozen.of(List.filled(length, Setting(0)))) }
@@ -22,9 +24,21 @@ pub fn Mix.new(faders: FaderCount, length: SongLength) -> Mix {
 
 pub fn Mix.faders(self) -> Size { @curves.size }
 
-pub fn Mix.setting(self, fader: Size, frame: Frame) -> Setting { @curves[fader].value[frame] }
+pub spec fn Mix.has_shape_of(self, other: Mix) -> Bool {
+  @faders() == other.faders() and @length == other.length
+}
 
-pub fn Mix.level(self, fader: Size, frame: Frame) -> Level { level_of(@setting(fader, frame)) }
+pub fn Mix.setting(self, fader: Size, frame: Frame) -> Setting {
+  require fader < @faders() and frame < @length
+
+  @curves[fader].value[frame]
+}
+
+pub fn Mix.level(self, fader: Size, frame: Frame) -> Level {
+  require fader < @faders() and frame < @length
+
+  level_of(@setting(fader, frame))
+}
 
 pub fn Mix.check_stretch(self, fader: Fader, from: Frame, until: Frame) {
   if fader >= @curves.size { fail Refusal.no_such_fader }
@@ -40,6 +54,8 @@ pub fn Mix.load(edit self, fader: Fader, page: Page) {
 
   @curves[fader].edit_value(curve => {
     for index, move in page.moves {
+      invariant page.until <= curve.size
+
       for frame in move.at..page.end_of_move(index) { curve[frame] = Setting(move.level) }
     }
   })
@@ -48,7 +64,11 @@ pub fn Mix.load(edit self, fader: Fader, page: Page) {
 fn Page.end_of_move(self, index: Size) -> Frame { @moves.get(index + 1)?.at else @until }
 
 fn Page.is_in_order(self) -> Bool {
-  every index in 0..@moves.size { @moves[index].at < @end_of_move(index) }
+  claim if result {
+    every move in @moves { move.at < @until }
+  }
+
+  every index in 0..@moves.size { @moves[index].at < min(@end_of_move(index), @until) }
 }
 
 // Returns a stretch of a fader's curve, or as much of it as `max_moves` moves can describe.
@@ -68,6 +88,8 @@ pub fn Mix.page(self, fader: Fader, from: Frame, until: Frame, max_moves: Size) 
 
 // Records as much of a finger's passage and blend as lies in `from..until`.
 pub fn Mix.record(edit self, finger: Finger, from: Frame, until: Frame) {
+  proved require until <= @length
+
   first = max(from, finger.from)
   end = min(until, finger.blend_end())
   if first >= end { return }
@@ -85,6 +107,8 @@ pub fn Mix.record(edit self, finger: Finger, from: Frame, until: Frame) {
 // For each fader that differs from another version of this mix, returns the shortest stretch that
 // has all of the differences.
 pub fn Mix.differences(self, other: Mix) -> List<Stretch> {
+  proved require @has_shape_of(other)
+
   var stretches = List<Stretch>()
   for fader, curve in @curves {
     ours = curve.value

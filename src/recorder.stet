@@ -20,6 +20,9 @@ pub type Recorder {
   earlier: Mix,             // The mix as it was before this pass.
   history: List<Mix> = [],  // The mix as it was before each of the latest passes, oldest first.
 }
+  claim @position <= @mix.length
+  claim every finger in @fingers { finger.fader < @mix.faders() and finger.from < @mix.length }
+  claim @earlier.has_shape_of(@mix) and every mix in @history { mix.has_shape_of(@mix) }
 
 pub fn Recorder.new(faders: FaderCount, length: SongLength) -> Recorder {
   mix = Mix(faders, length)
@@ -110,6 +113,8 @@ pub fn Recorder.locate(edit self, frame: Frame) -> List<Stretch> {
 
 // If a fader is pushed too far to keep track of, this discards the whole pass.
 fn Recorder.record(edit self, until: Frame) {
+  proved require until <= @mix.length
+
   {
     for edit finger in @fingers {
       if @position <= finger.from < until { finger.land(@mix.setting(finger.fader, finger.from)) }

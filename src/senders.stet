@@ -4,32 +4,29 @@ import ./protocol { Request }
 
 const max_senders = 1024
 
-data Exchange { id: Int, text: List<u8>, reply: Text, turn: Int }
+data Exchange<S> { sender: S, id: Int, text: List<u8>, reply: Text }
 
-pub type Senders<S: Key> { latest: Map<S, Exchange> = Map(), turn: Int = 0 }
+// The sender that has been quiet longest comes first, and is the first to be forgotten.
+pub type Senders<S: Equal> { latest: List<Exchange<S>> = [] }
 
-pub fn Senders.new<S: Key>() -> Senders<S> { Senders {} }
+pub fn Senders.new<S: Equal>() -> Senders<S> { Senders {} }
 
 // Calls `carry_out` for the reply, unless the sender has already used this id or a later one.
-pub fn Senders.answer<S: Key + Copy + Owned>(
+pub fn Senders.answer<S: Equal + Copy + Owned>(
   edit self,
   sender: S,
   request: Request,
   carry_out: fn() -> Text,
 ) -> Text {
-  if @latest.get(sender) is some(last) and request.id <= last.id {
-    is_repeat = request.id == last.id and request.text == last.text
-    return if is_repeat { last.reply } else { "error {request.id} stale {last.id}\n" }
+  if @latest.find_last_where(last => last.sender == sender) is some(index) {
+    last = @latest[index]
+    if request.id == last.id and request.text == last.text { return last.reply }
+    if request.id <= last.id { return "error {request.id} stale {last.id}\n" }
+    _ = @latest.remove(index)
   }
 
-  if @latest.size >= max_senders and not @latest.has(sender) { @forget_quietest() }
+  if @latest.size >= max_senders { _ = @latest.remove(0) }
   reply = carry_out()
-  @turn += 1
-  @latest[sender] = Exchange { id: request.id, text: request.text, reply, turn: @turn }
+  @latest.push(Exchange { sender, id: request.id, text: request.text, reply })
   reply
-}
-
-fn Senders.forget_quietest<S: Key + Copy + Owned>(edit self) {
-  turns = @latest.map((sender, last) => (sender, last.turn))
-  if turns.min_by(((_, turn)) => turn) is some((sender, _)) { @latest.swap_remove(sender) }
 }

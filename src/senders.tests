@@ -1,4 +1,4 @@
-fn Senders.ask<S: Key + Copy + Owned>(edit self, sender: S, id: Int, fresh_reply: Str) -> Text {
+fn Senders.ask<S: Equal + Copy + Owned>(edit self, sender: S, id: Int, fresh_reply: Str) -> Text {
   @answer(sender, Request { id, text: "undo" }, () => fresh_reply)
 }
 

@@ -23,6 +23,8 @@ pub fn Slider.step(edit self, frame: Frame, fingers: [Finger], target: Level, sp
 }
 
 fn Slider.follow(edit self, finger: Finger, frame: Frame) {
+  proved require finger.is_down(frame)
+
   if frame == finger.from { @grabbed_at = @position }
   @motion = :touched
   @position = finger.slider_position(@grabbed_at, frame)
