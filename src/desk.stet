@@ -27,6 +27,32 @@ pub fn Desk.play(edit self, until: Frame) {
     fingers = @recorder.fingers.filter(finger => finger.fader == fader)
     for frame in from..until {
       @bank[fader].step(frame, fingers, @recorder.mix.level(fader, frame), @motor_speed)
+
+      // In every frame, a slider that has any of the pass's fingers on it has its motor off.
+      holds(
+        proof_only(
+          every finger in @recorder.fingers {
+            if finger.fader == fader and finger.from <= frame < finger.until {
+              @bank[fader].motion is :touched
+            }
+          }
+        )
+      )
     }
   }
+}
+
+// Makes a claim partway through a function.
+fn holds(fact: ProofOnly<Bool>) {
+  proved require fact
+}
+
+// Two desks record the same, wherever their sliders are and however slow their motors.
+pub fn lag_is_not_recorded(take one: Desk, take other: Desk, until: Frame) -> ProofOnly<Bool> {
+  proved require identical(one.recorder, other.recorder)
+  claim if succeeds { result }
+
+  one.play(until)
+  other.play(until)
+  proof_only(identical(one.recorder, other.recorder))
 }

@@ -16,6 +16,19 @@ pub fn Slider.new() -> Slider { Slider {} }
 // Simulates one frame, in which the mix calls for the level `target`. `fingers` are those that
 // are scripted for this slider.
 pub fn Slider.step(edit self, frame: Frame, fingers: [Finger], target: Level, speed: Speed) {
+  // The motor is off exactly when a finger is down, and then only the finger moves the slider.
+  claim (@motion is :touched) == any finger in fingers { finger.from <= frame < finger.until }
+  claim if @motion is :touched {
+    any finger in fingers {
+      finger.is_down(frame) and @position == finger.slider_position(@grabbed_at, frame)
+    }
+  }
+
+  // Otherwise the slider goes as far toward the target as the motor's speed allows.
+  claim if @motion is not :touched {
+    @position == target.clamp(old @position - speed, old @position + speed)
+  }
+
   match fingers.first_where(finger => finger.is_down(frame)) {
     some(finger) => @follow(finger, frame)
     none => @drive(target, speed)
