@@ -57,6 +57,12 @@ pub fn Finger.collides_with(self, other: Finger) -> Bool {
 // The first frame at which the earlier pass has taken over again.
 pub fn Finger.blend_end(self) -> Int { @until + @blend }
 
+// Whether this fader and frame are in the finger's passage or its blend.
+pub spec fn Finger.reaches(self, fader: Int, frame: Int) -> Bool {
+  (fader == @fader or any member in @members { member == fader })
+    and @from <= frame < @until + @blend
+}
+
 pub fn Finger.land(edit self, found: Setting) { @found = found }
 
 // Cuts the passage short, unless it has ended by `frame`.

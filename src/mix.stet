@@ -28,6 +28,14 @@ pub spec fn Mix.has_shape_of(self, other: Mix) -> Bool {
   @faders() == other.faders() and @length == other.length
 }
 
+pub spec fn Mix.at(self, fader: Int, frame: Int) -> Int {
+  if 0 <= fader < @curves.size and 0 <= frame < @curves[fader].value.size {
+    @curves[fader].value[frame]
+  } else {
+    0
+  }
+}
+
 pub fn Mix.setting(self, fader: Size, frame: Frame) -> Setting {
   require fader < @faders() and frame < @length
 
@@ -89,6 +97,14 @@ pub fn Mix.page(self, fader: Fader, from: Frame, until: Frame, max_moves: Size) 
 // Records as much of a finger's passage and blend as lies in `from..until`.
 pub fn Mix.record(edit self, finger: Finger, from: Frame, until: Frame) {
   proved require until <= @length
+  claim @has_shape_of(old self)
+  claim every fader in 0..@faders() {
+    every frame in 0..@length {
+      if not (from <= frame < until and finger.reaches(fader, frame)) {
+        @at(fader, frame) == (old self).at(fader, frame)
+      }
+    }
+  }
 
   first = max(from, finger.from)
   end = min(until, finger.blend_end())

@@ -24,6 +24,16 @@ pub type Recorder {
   claim every finger in @fingers { finger.fader < @mix.faders() and finger.from < @mix.length }
   claim @earlier.has_shape_of(@mix) and every mix in @history { mix.has_shape_of(@mix) }
 
+// Whether two mixes agree everywhere but in these fingers' passages and blends.
+pub spec fn is_same_outside(fingers: [Finger], one: Mix, other: Mix) -> Bool {
+  every fader in 0..one.faders() {
+    every frame in 0..one.length {
+      one.at(fader, frame) == other.at(fader, frame)
+        or any finger in fingers { finger.reaches(fader, frame) }
+    }
+  }
+}
+
 pub fn Recorder.new(faders: FaderCount, length: SongLength) -> Recorder {
   mix = Mix(faders, length)
   Recorder { mix, earlier: mix }
@@ -62,6 +72,8 @@ fn layer(finger: Finger) -> (Bool, Frame) { (finger.gesture is not :ride, finger
 
 // Records each frame from the song position to just before `until`.
 pub fn Recorder.play(edit self, until: Frame) {
+  claim if succeeds { is_same_outside(old @fingers, @mix, old @mix) }
+
   if until < @position { fail Refusal.passed }
   if until > @mix.length { fail Refusal.past_end }
   @record(until)
@@ -71,6 +83,8 @@ pub fn Recorder.play(edit self, until: Frame) {
 // Ends the pass. Fingers that are down lift here, and those that haven't landed are dropped.
 // Returns what the pass revised.
 pub fn Recorder.stop(edit self) -> List<Stretch> {
+  claim if succeeds { is_same_outside(old @fingers, @mix, old @mix) }
+
   @fingers.retain(finger => finger.from < @position)
   for edit finger in @fingers { finger.lift_by(@position) }
 
@@ -103,6 +117,8 @@ pub fn Recorder.undo(edit self) -> List<Stretch> {
 
 // Ends the pass and jumps to a frame. Fingers that haven't landed, and are still ahead, are kept.
 pub fn Recorder.locate(edit self, frame: Frame) -> List<Stretch> {
+  claim if succeeds { is_same_outside(old @fingers, @mix, old @mix) }
+
   if frame > @mix.length { fail Refusal.past_end }
   waiting = @fingers.filter(finger => finger.from >= max(@position, frame))
   revised = @stop()
@@ -114,6 +130,7 @@ pub fn Recorder.locate(edit self, frame: Frame) -> List<Stretch> {
 // If a fader is pushed too far to keep track of, this discards the whole pass.
 fn Recorder.record(edit self, until: Frame) {
   proved require until <= @mix.length
+  claim if succeeds { is_same_outside(old @fingers, @mix, old @mix) }
 
   {
     for edit finger in @fingers {
