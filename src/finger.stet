@@ -98,16 +98,26 @@ pub fn Finger.slider_position(self, grabbed_at: Level, frame: Frame) -> Level {
   }
 }
 
+// What a trim or a ride adds at a frame. It's the same for every fader that the finger moves.
+pub fn Finger.offset(self, frame: Frame) -> Int {
+  proved require @from <= frame < @blend_end()
+
+  @faded(@path_value(0, frame), frame)
+}
+
 // What to record at a frame of the passage or its blend, where the earlier pass has `earlier`.
 pub fn Finger.recorded(self, earlier: Setting, frame: Frame) -> Int {
   proved require @from <= frame < @blend_end()
 
-  change = match @gesture {
-    :write => Int(@path_value(@found, frame)) - earlier
-    :trim | :ride => Int(@path_value(0, frame))
+  // A change begins at the earlier pass's own level.
+  claim if frame == @from {
+    result == if @gesture is :write { @found } else { earlier }
   }
 
-  earlier + @faded(change, frame)
+  match @gesture {
+    :write => earlier + @faded(Int(@path_value(@found, frame)) - earlier, frame)
+    :trim | :ride => earlier + @offset(frame)
+  }
 }
 
 // This rounds toward 0, so that equal and opposite changes cancel exactly.

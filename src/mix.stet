@@ -106,17 +106,47 @@ pub fn Mix.record(edit self, finger: Finger, from: Frame, until: Frame) {
     }
   }
 
+  // A trim or a ride adds the same to every fader that it moves, whatever the end stops.
+  claim if succeeds and finger.gesture is not :write {
+    every fader in 0..@faders() {
+      every frame in from..until {
+        if finger.reaches(fader, frame) {
+          @at(fader, frame) == (old self).at(fader, frame) + finger.offset(frame)
+        }
+      }
+    }
+  }
+
   first = max(from, finger.from)
   end = min(until, finger.blend_end())
   if first >= end { return }
 
   for fader, edit shared_curve in @curves {
-    if not finger.moves(fader) { continue }
-    shared_curve.edit_value(curve => {
-      for frame in first..end {
-        curve[frame] = Setting.of(finger.recorded(curve[frame], frame)) else fail Refusal.too_far
+    invariant every other in fader..@curves.size { @curves[other] == (old @curves)[other] }
+    invariant every done in 0..fader {
+      every frame in first..end {
+        if finger.gesture is not :write and finger.reaches(done, frame) {
+          @at(done, frame) == (old self).at(done, frame) + finger.offset(frame)
+        }
       }
-    })
+    }
+
+    if finger.moves(fader) {
+      shared_curve.edit_value(curve => record_on(edit curve, finger, first, end))
+    }
+  }
+}
+
+fn record_on(edit curve: List<Setting>, finger: Finger, first: Frame, end: Frame) {
+  proved require finger.from <= first < end <= finger.blend_end() and end <= curve.size
+  claim curve.size == old curve.size
+  claim every frame in 0..curve.size { first <= frame < end or curve[frame] == (old curve)[frame] }
+  claim if succeeds and finger.gesture is not :write {
+    every frame in first..end { curve[frame] == (old curve)[frame] + finger.offset(frame) }
+  }
+
+  for frame in first..end {
+    curve[frame] = Setting.of(finger.recorded(curve[frame], frame)) else fail Refusal.too_far
   }
 }
 

@@ -34,6 +34,27 @@ pub spec fn is_same_outside(fingers: [Finger], one: Mix, other: Mix) -> Bool {
   }
 }
 
+// Whether any two faders are as far apart in one mix as in the other, at each frame where these
+// fingers ride both of them together or leave both alone.
+pub spec fn keeps_balance(fingers: [Finger], one: Mix, other: Mix) -> Bool {
+  every a in 0..one.faders() {
+    every b in 0..one.faders() {
+      every frame in 0..one.length {
+        one.at(a, frame) - one.at(b, frame) == other.at(a, frame) - other.at(b, frame)
+          or any finger in fingers { sets_apart(finger, a, b, frame) }
+      }
+    }
+  }
+}
+
+pub spec fn sets_apart(finger: Finger, a: Int, b: Int, frame: Int) -> Bool {
+  if finger.gesture is :ride {
+    finger.reaches(a, frame) != finger.reaches(b, frame)
+  } else {
+    finger.reaches(a, frame) or finger.reaches(b, frame)
+  }
+}
+
 pub fn Recorder.new(faders: FaderCount, length: SongLength) -> Recorder {
   mix = Mix(faders, length)
   Recorder { mix, earlier: mix }
@@ -73,6 +94,7 @@ fn layer(finger: Finger) -> (Bool, Frame) { (finger.gesture is not :ride, finger
 // Records each frame from the song position to just before `until`.
 pub fn Recorder.play(edit self, until: Frame) {
   claim if succeeds { is_same_outside(old @fingers, @mix, old @mix) }
+  claim if succeeds { keeps_balance(old @fingers, @mix, old @mix) }
 
   if until < @position { fail Refusal.passed }
   if until > @mix.length { fail Refusal.past_end }
@@ -84,6 +106,7 @@ pub fn Recorder.play(edit self, until: Frame) {
 // Returns what the pass revised.
 pub fn Recorder.stop(edit self) -> List<Stretch> {
   claim if succeeds { is_same_outside(old @fingers, @mix, old @mix) }
+  claim if succeeds { keeps_balance(old @fingers, @mix, old @mix) }
 
   @fingers.retain(finger => finger.from < @position)
   for edit finger in @fingers { finger.lift_by(@position) }
@@ -118,6 +141,7 @@ pub fn Recorder.undo(edit self) -> List<Stretch> {
 // Ends the pass and jumps to a frame. Fingers that haven't landed, and are still ahead, are kept.
 pub fn Recorder.locate(edit self, frame: Frame) -> List<Stretch> {
   claim if succeeds { is_same_outside(old @fingers, @mix, old @mix) }
+  claim if succeeds { keeps_balance(old @fingers, @mix, old @mix) }
 
   if frame > @mix.length { fail Refusal.past_end }
   waiting = @fingers.filter(finger => finger.from >= max(@position, frame))
@@ -131,6 +155,7 @@ pub fn Recorder.locate(edit self, frame: Frame) -> List<Stretch> {
 fn Recorder.record(edit self, until: Frame) {
   proved require until <= @mix.length
   claim if succeeds { is_same_outside(old @fingers, @mix, old @mix) }
+  claim if succeeds { keeps_balance(old @fingers, @mix, old @mix) }
 
   {
     for edit finger in @fingers {
