@@ -154,6 +154,7 @@ fn record_on(edit curve: List<Setting>, finger: Finger, first: Frame, end: Frame
 // has all of the differences.
 pub fn Mix.differences(self, other: Mix) -> List<Stretch> {
   proved require @has_shape_of(other)
+  claim result.is_empty() == (self == other)
 
   var stretches = List<Stretch>()
   for fader, curve in @curves {

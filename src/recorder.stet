@@ -24,6 +24,9 @@ pub type Recorder {
   claim every finger in @fingers { finger.fader < @mix.faders() and finger.from < @mix.length }
   claim @earlier.has_shape_of(@mix) and every mix in @history { mix.has_shape_of(@mix) }
 
+  // Until a finger has landed, `earlier` is the mix itself.
+  claim @mix == @earlier or any finger in @fingers { finger.from < @position }
+
 // Whether two mixes agree everywhere but in these fingers' passages and blends.
 pub spec fn is_same_outside(fingers: [Finger], one: Mix, other: Mix) -> Bool {
   every fader in 0..one.faders() {
@@ -53,6 +56,17 @@ pub spec fn sets_apart(finger: Finger, a: Int, b: Int, frame: Int) -> Bool {
   } else {
     finger.reaches(a, frame) or finger.reaches(b, frame)
   }
+}
+
+// Whether the pass that was open in `before` has been closed, and will be the next to be undone if
+// it changed anything.
+pub spec fn Recorder.has_kept_for_undo(self, before: Recorder) -> Bool {
+  @earlier == @mix
+    and if @mix == before.earlier {
+      @history == before.history
+    } else {
+      @history.last() == before.earlier
+    }
 }
 
 pub fn Recorder.new(faders: FaderCount, length: SongLength) -> Recorder {
@@ -95,11 +109,12 @@ fn layer(finger: Finger) -> (Bool, Frame) { (finger.gesture is not :ride, finger
 pub fn Recorder.play(edit self, until: Frame) {
   claim if succeeds { is_same_outside(old @fingers, @mix, old @mix) }
   claim if succeeds { keeps_balance(old @fingers, @mix, old @mix) }
+  claim @earlier == old @earlier and @history == old @history
+  claim if fails { @mix == old @mix or @mix == @earlier }
 
   if until < @position { fail Refusal.passed }
   if until > @mix.length { fail Refusal.past_end }
-  @record(until)
-  @position = until
+  @advance(until)
 }
 
 // Ends the pass. Fingers that are down lift here, and those that haven't landed are dropped.
@@ -107,12 +122,19 @@ pub fn Recorder.play(edit self, until: Frame) {
 pub fn Recorder.stop(edit self) -> List<Stretch> {
   claim if succeeds { is_same_outside(old @fingers, @mix, old @mix) }
   claim if succeeds { keeps_balance(old @fingers, @mix, old @mix) }
+  claim if succeeds {
+    @has_kept_for_undo(old self)
+  } else {
+    @mix == @earlier and @earlier == old @earlier
+  }
 
   @fingers.retain(finger => finger.from < @position)
   for edit finger in @fingers { finger.lift_by(@position) }
 
   // The blends are finished now, though the song won't play through them.
-  @record(@mix.length)
+  stopped_at = @position
+  @advance(@mix.length)
+  @position = stopped_at
   @fingers.clear()
 
   revised = @mix.differences(@earlier)
@@ -131,6 +153,10 @@ fn undo_depth(mix: Mix) -> Int {
 
 // Takes back the latest pass that changed anything, and returns what that revised.
 pub fn Recorder.undo(edit self) -> List<Stretch> {
+  claim succeeds
+    == (old @history.size > 0 and (old @fingers).all(finger => finger.from >= @position))
+  claim if succeeds { old @history == @history + [@mix] } else { @mix == old @mix }
+
   @check_no_finger_has_landed()
   @earlier = @history.pop() else fail Refusal.nothing_to_undo
   revised = @mix.differences(@earlier)
@@ -142,6 +168,7 @@ pub fn Recorder.undo(edit self) -> List<Stretch> {
 pub fn Recorder.locate(edit self, frame: Frame) -> List<Stretch> {
   claim if succeeds { is_same_outside(old @fingers, @mix, old @mix) }
   claim if succeeds { keeps_balance(old @fingers, @mix, old @mix) }
+  claim if succeeds { @has_kept_for_undo(old self) }
 
   if frame > @mix.length { fail Refusal.past_end }
   waiting = @fingers.filter(finger => finger.from >= max(@position, frame))
@@ -151,9 +178,10 @@ pub fn Recorder.locate(edit self, frame: Frame) -> List<Stretch> {
   revised
 }
 
-// If a fader is pushed too far to keep track of, this discards the whole pass.
-fn Recorder.record(edit self, until: Frame) {
-  proved require until <= @mix.length
+// Records up to a frame. If a fader is pushed too far to keep track of, this discards the whole
+// pass.
+fn Recorder.advance(edit self, until: Frame) {
+  proved require @position <= until <= @mix.length
   claim if succeeds { is_same_outside(old @fingers, @mix, old @mix) }
   claim if succeeds { keeps_balance(old @fingers, @mix, old @mix) }
 
@@ -167,4 +195,6 @@ fn Recorder.record(edit self, until: Frame) {
     @fingers.clear()
     fail refusal
   }
+
+  @position = until
 }
