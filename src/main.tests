@@ -1,4 +1,5 @@
 // These tests run the real main on a simulated network and clock.
+import tasks
 import server/scenarios { checkpoint, send_sigterm, udp_connect_to, write_bytes }
 
 with scenarios
@@ -55,6 +56,22 @@ test "a repeated undo takes back only one pass" {
 
     for _ in 0..2 { expect send("studio", "7 undo") == "ok 7 0:1:10\n" }
     expect send("studio", "8 curve 0 0 100") == "ok 8 100 0:0 1:5 10:0\n"
+  })
+}
+
+test "when several clients reach for one slider at once, only one finger gets it" {
+  with_server(() => {
+    expect send("studio", "1 song 1 100") == "ok 1\n"
+    for client in 0..3 { udp_connect_to("client-{client}", 8090) }
+    replies = simulate(only: [], () => tasks.map_index(3, client => {
+      send("client-{client}", "1 trim 0 10 20 1 11:{client + 1}")
+    }))
+
+    expect replies.sorted() == ["error 1 already_touched\n", "error 1 already_touched\n", "ok 1\n"]
+
+    winner = replies.find("ok 1\n") else panic("one was accepted")
+    expect send("studio", "2 play 100") == "ok 2\n"
+    expect send("studio", "3 curve 0 0 100") == "ok 3 100 0:0 11:{winner + 1} 21:0\n"
   })
 }
 
