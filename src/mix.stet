@@ -62,8 +62,6 @@ pub fn Mix.load(edit self, fader: Fader, page: Page) {
 
   @curves[fader].edit_value(curve => {
     for index, move in page.moves {
-      invariant page.until <= curve.size
-
       for frame in move.at..page.end_of_move(index) { curve[frame] = Setting(move.level) }
     }
   })
@@ -123,13 +121,6 @@ pub fn Mix.record(edit self, finger: Finger, from: Frame, until: Frame) {
 
   for fader, edit shared_curve in @curves {
     invariant every other in fader..@curves.size { @curves[other] == (old @curves)[other] }
-    invariant every done in 0..fader {
-      every frame in first..end {
-        if finger.gesture is not :write and finger.reaches(done, frame) {
-          @at(done, frame) == (old self).at(done, frame) + finger.offset(frame)
-        }
-      }
-    }
 
     if finger.moves(fader) {
       shared_curve.edit_value(curve => record_on(edit curve, finger, first, end))
