@@ -20,3 +20,28 @@
 5. A change starts from the earlier pass, and glides back to it, with no jump at either join.
 6. Undo gives me back exactly the mix that I had before the pass.
 7. A request that the network repeats is carried out only once.
+
+## Other rules
+- A stop or a jump lifts any finger that's down, and its blend is finished from there.
+- `stop` drops the fingers that haven't landed. `locate` keeps those that are still ahead.
+- A finger can't be scripted behind the song position, or on a slider that another has then.
+- A finger may land during a blend, and starts from the blended level.
+- A finger moves as fast as its script says. Only its joins with the earlier pass are smoothed.
+- A blend is cut off by the end of the song.
+- Motors move only while the song plays. Sliders start at 0, and a jump or an undo leaves them be.
+- `curve` shows a pass that's still open as far as it has played.
+- A write on a member overrides its master's ride, and a trim on a member adds to it.
+- Only `ride` moves a group. A write, a trim or a load on a master changes the master alone.
+- A fader is in one group at most, and groups can't change while a ride is scripted.
+- Level 0 isn't a mute: a ride upward raises a member that's at 0.
+- `curve` gives levels within the end stops, so loading it back forgets any excess beyond them.
+  A revised stretch is reported even if only that excess changed.
+- A setting has to stay within -32,768 to 32,767. A pass that pushes one further is discarded whole,
+  with `too_far`. No other refusal changes anything.
+- `load` and `undo` are refused from when a finger lands until its pass ends. A load empties the undo
+  history, and a pass that changes nothing adds no step to it.
+- The latest 100 passes can be undone. Past 1,843,200 fader-frames a song keeps fewer, down to 4.
+- A pass has at most 4,096 fingers.
+- The server remembers the latest request of each of its 1,024 most recent senders. A repeat from a
+  sender that it has forgotten is carried out again.
+- A datagram that doesn't begin with an id gets no reply.

@@ -1,3 +1,62 @@
 # Motorized mixing faders
 
-A UDP server that simulates a bank of motorized faders. SPEC.md says what it's for.
+A UDP server that simulates a bank of motorized faders. Your software loads an old mix and sends the song position. Slow motors chase the mix, and scripted fingers overwrite a passage, trim it, or ride a whole group. The console blends each change into the earlier pass and returns the revised curves, with undo.
+
+    stet build
+    tmp/main --port 9000
+
+It listens on 127.0.0.1 only, has no sign-in, and keeps one song in memory, which all clients share. Try this in another bash shell:
+
+    exec 3<> /dev/udp/127.0.0.1/9000
+    ask() { echo "$((++id)) $*" >&3; dd bs=64k count=1 status=none <&3; }
+
+    ask song 2 100              # ok 1
+    ask load 0 100 0:500        # ok 2
+    ask load 1 100 0:1000       # ok 3
+    ask group 0 1               # ok 4
+    ask ride 0 10 20 4 12:+100  # ok 5
+    ask play 15                 # ok 6
+    ask sliders                 # ok 7 15 200:touched 150:driven
+    ask play 100                # ok 8
+    ask stop                    # ok 9 0:11:24 1:11:24
+    ask curve 0 0 100           # ok 10 100 0:500 11:550 12:600 21:575 22:550 23:525 24:500
+    ask curve 1 0 100           # ok 11 100 0:1000 11:1023 24:1000
+    ask undo                    # ok 12 0:11:24 1:11:24
+
+## The protocol
+A request is one datagram of text, `ID COMMAND ARGUMENTS`, with up to 8,192 bytes after the id. The reply is `ok ID …` or `error ID REASON`, and src/refusal.stet lists the reasons.
+
+Give each request a higher id than the last from your socket, and wait for its reply. If none comes, send the same datagram again: you'll get the first reply, and nothing is done twice. Any other use of an old id gets `error ID stale LATEST_ID`.
+
+Time is counted in frames, nominally 100 a second. Faders are numbered from 0, and levels run from 0 to 1023 in equal steps of decibels. `FROM UNTIL` includes FROM, and not UNTIL.
+
+| Command | What it does |
+|-|-|
+| `song FADERS FRAMES` | Starts afresh, with up to 128 faders and 360,000 frames, all at level 0. |
+| `load FADER UNTIL FRAME:LEVEL…` | Replaces a curve from its first move up to UNTIL. Each level holds until the next move. |
+| `curve FADER FROM UNTIL` | Replies `NEXT FRAME:LEVEL…`, which `load` accepts. That's 500 moves at most, so if NEXT is before UNTIL, ask again from there. |
+| `play UNTIL` | Plays forward from the song position, by one frame or by many. |
+| `stop` | Ends the pass, and replies `FADER:FROM:UNTIL…` with the stretches that it revised. |
+| `locate FRAME` | Ends the pass with the same reply, and jumps to a frame. |
+| `undo` | Takes back the latest pass, with the same reply. |
+| `write FADER FROM UNTIL BLEND FRAME:LEVEL…` | Scripts a finger that overwrites a passage. |
+| `trim FADER FROM UNTIL BLEND FRAME:OFFSET…` | Scripts a finger that adds to the earlier moves. |
+| `ride MASTER FROM UNTIL BLEND FRAME:OFFSET…` | Scripts a finger that trims a master and all of its members. |
+| `group MASTER MEMBER…` | Sets a master's members. With none, it dissolves the group. |
+| `motors SPEED` | Sets how many levels a motor travels in a frame. That starts at 10. |
+| `sliders` | Replies with the song position, and then `LEVEL:STATE` for each physical slider. The state is `still`, `driven` or `touched`. |
+
+A finger lands when the song plays through FROM, and starts from the earlier pass's level. It moves in straight lines through its waypoints, which come after FROM and no later than UNTIL, and rests after the last. It lifts at UNTIL, and its change fades out over the next BLEND frames (1 to 1,000). NOTES.md has the finer rules.
+
+## What's proved
+- A slider's motor is off in every frame that a finger is on it.
+- What's recorded doesn't depend on where the sliders are, or on the motors' speed.
+- Playing and stopping change nothing outside the scripted passages and their blends. That a finger which is lifted early changes only its shorter passage is only tested.
+- A ride adds the same amount to each fader that it moves, so their relative levels survive the end stops, except where another finger edits one of them. That it moves the right members is only tested.
+- A pass that changes anything saves the mix from before it, and undo restores the latest saved mix exactly. That older passes are kept is only tested.
+- No request makes the server panic.
+
+The rest is only tested, by examples and by random sessions against a plain model: the shapes of moves and blends, loading and returning curves, the wording of requests and replies, and repeated datagrams. test/largest.stet runs the largest song over a real socket. At that size the server needs about 560 MB, and playing the whole hour in one request, under 4,096 rides of every fader, takes about 2 seconds.
+
+## The code
+main, senders, protocol and commands in src/ handle the network. desk joins the physical side (slider) to the recording side (recorder, with mix, finger and groups), which can't see it.
