@@ -30,7 +30,8 @@
 - A blend is cut off by the end of the song.
 - Motors move only while the song plays. Sliders start at 0, and a jump or an undo leaves them be.
 - `curve` shows a pass that's still open as far as it has played.
-- A write on a member overrides its master's ride, and a trim on a member adds to it.
+- A write on a member overrides its master's ride, and a trim on a member adds to it. A ride that
+  lands once that write has lifted moves the member in full, even during the write's blend.
 - Only `ride` moves a group. A write, a trim or a load on a master changes the master alone.
 - A fader is in one group at most, and groups can't change while a ride is scripted.
 - Level 0 isn't a mute: a ride upward raises a member that's at 0.

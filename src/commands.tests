@@ -283,6 +283,25 @@ test "a member's motor follows its master, unless a finger holds the member" {
   expect studio.ask("curve 1 0 100") == "ok 100 0:1000 31:950 51:1000"
 }
 
+test "a ride that lands in the blend of a write on its master moves the whole group in full" {
+  write = "write 0 0 10 40 1:500"
+  ride = "ride 0 10 30 4 12:+100"
+  var studio = studio_after(["song 2 100", "load 0 100 0:500", "load 1 100 0:400", "group 0 1"])
+  studio.do(each([write, ride], [ride, write]))
+  studio.do(["play 100"])
+  expect studio.ask("curve 0 0 100") == "ok 100 0:500 11:550 12:600 31:575 32:550 33:525 34:500"
+  expect studio.ask("curve 1 0 100") == "ok 100 0:400 11:450 12:500 31:475 32:450 33:425 34:400"
+}
+
+test "a write on a member overrides a ride only if it's still down when the ride lands" {
+  (ride, curve) = each(
+    ("ride 0 9 30 1 10:+100", "0:100 11:125 12:150 13:175 14:200 31:100"),
+    ("ride 0 10 30 1 11:+100", "0:100 11:200 31:100"),
+  )
+  var studio = studio_with_group(["write 2 0 10 4", ride, "play 100"])
+  expect studio.ask("curve 2 0 100") == "ok 100 {curve}"
+}
+
 test "a trim on a master changes only the master" {
   var studio = studio_with_group(["trim 0 10 20 1 11:5", "play 100"])
   expect studio.ask("stop") == "ok 0:11:21"

@@ -48,6 +48,10 @@ fn Touch.script(self, position: Int) -> Script {
   }
 }
 
+fn Script.is_down(self, frame: Int) -> Bool { @from <= frame < @until }
+
+fn Script.moves(self, fader: Int) -> Bool { fader == @fader or (@gesture is :ride and fader == 1) }
+
 // Returns false if the desk refused it.
 fn Desk.try_script(edit self, script: Script) -> Bool {
   path = script.path.map(((at, value)) => Waypoint { at, value })
@@ -76,10 +80,12 @@ fn Desk.curves(self) -> List<List<Int>> {
 
 // ## The model
 
-// It works a frame at a time, where the desk works a finger at a time.
+// It works a frame at a time, where the desk works a finger at a time. It never sorts the fingers,
+// as the desk does, but piles them up on each fader as they land.
 type Model {
   curves: List<List<Int>>,
   scripts: List<Script> = [],
+  piles: List<List<Script>> = List.filled(faders, []),
   found: Map<(Int, Int), Int> = Map(),  // By a script's fader and first frame.
   sliders: List<Int> = List.filled(faders, 0),
   grabbed_at: List<Int> = List.filled(faders, 0),
@@ -107,14 +113,20 @@ fn Model.try_script(edit self, script: Script) -> Bool {
   true
 }
 
+// A finger starts from all that's there already, but a ride slips under a finger on a member.
+fn Model.land(edit self, frame: Int) {
+  for script in @scripts.filter(script => script.from == frame) {
+    for fader, edit pile in @piles {
+      if not script.moves(fader) { continue }
+      holder = pile.find_where(other => other.fader == fader and other.is_down(frame))
+      pile.insert(holder else pile.size, script)
+    }
+  }
+}
+
 fn Model.record(edit self, frame: Int) {
-  rides = @scripts.filter(script => script.gesture is :ride)
-  others = @scripts.filter(script => script.gesture is not :ride).sorted_by(script => script.from)
-  for script in rides + others {
-    if frame < script.from { continue }
-    share = (script.until + script.blend - frame).clamp(0, script.blend)
-    for fader in 0..faders {
-      if fader != script.fader and not (script.gesture is :ride and fader == 1) { continue }
+  for fader, pile in @piles {
+    for script in pile {
       earlier = @curves[fader][frame]
       var change = script.value(0, frame)
       if script.gesture is :write {
@@ -123,6 +135,7 @@ fn Model.record(edit self, frame: Int) {
         change = script.value(found, frame) - earlier
       }
 
+      share = (script.until + script.blend - frame).clamp(0, script.blend)
       @curves[fader][frame] += change * share / script.blend
     }
   }
@@ -130,8 +143,7 @@ fn Model.record(edit self, frame: Int) {
 
 fn Model.move_sliders(edit self, frame: Int, speed: Int) {
   for fader in 0..faders {
-    holder =
-      @scripts.first_where(script => script.fader == fader and script.from <= frame < script.until)
+    holder = @scripts.first_where(script => script.fader == fader and script.is_down(frame))
     if holder is some(script) {
       if frame == script.from { @grabbed_at[fader] = @sliders[fader] }
       grabbed_at = @grabbed_at[fader]
@@ -150,9 +162,12 @@ fn Model.move_sliders(edit self, frame: Int, speed: Int) {
 }
 
 fn Model.stop(edit self, position: Int) {
-  @scripts.retain(script => script.from < position)
-  for edit script in @scripts { script.until = min(script.until, position) }
+  for edit pile in @piles {
+    for edit script in pile { script.until = min(script.until, position) }
+  }
+
   for frame in position..length { @record(frame) }
+  @piles = List.filled(faders, [])
   @scripts.clear()
 }
 
@@ -175,6 +190,7 @@ fn play_on_both(session: Session, speed: Speed) -> List<List<Int>> {
       until = min(from + leg.frames, length)
       desk.play(until)
       for frame in from..until {
+        model.land(frame)
         model.record(frame)
         model.move_sliders(frame, speed)
       }
@@ -210,6 +226,50 @@ test "a desk agrees with the model, and records the same however slow its motors
   speed: Speed,
 ) {
   expect play_on_both(session, speed) == play_on_both(session, 1)
+}
+
+// Returns the curves after a pass that has just these fingers.
+fn curves_after(take desk: Desk, scripts: [Script]) -> List<List<Int>> {
+  for script in scripts { expect desk.try_script(script) }
+  desk.play(length)
+  desk.curves()
+}
+
+// This knows of no order among the fingers. It compares a pass with the same pass less one finger.
+test "a finger starts from what the others left, and moves as fast as its script says" (
+  moves: List<(Strip, Instant, Level)>,
+  touches: List<(Instant, Touch)>,
+) {
+  desk = desk_for(Session { moves, passes: [] }, 1)
+  var trial = copy desk, scripts = List<Script>()
+  for (start, touch) in touches {
+    script = touch.script(start / 2)
+    if trial.try_script(script) { scripts.push(script) }
+  }
+
+  with_all = curves_after(desk, scripts)
+  for script in scripts {
+    without = curves_after(desk, scripts.filter(other => other != script))
+    for fader in 0..faders {
+      if not script.moves(fader) { continue }
+      for frame in script.from..script.until {
+        is_overridden = fader != script.fader
+          and scripts.any(
+            other => other.gesture is :write
+              and other.fader == fader
+              and other.from <= frame < other.until + other.blend
+              and script.from < other.until
+          )
+        if is_overridden { continue }
+        expect with_all[fader][frame]
+          == if script.gesture is :write {
+            script.value(without[fader][script.from], frame)
+          } else {
+            without[fader][frame] + script.value(0, frame)
+          }
+      }
+    }
+  }
 }
 
 test "a change to a steady level starts from that level, and returns to it in even steps" (

@@ -101,9 +101,12 @@ pub fn Recorder.script(edit self, take finger: Finger) {
   @fingers.insert(@fingers.partition_point(other => layer(other) <= layer(finger)), finger)
 }
 
-// Rides are recorded first, so that a finger on a member has the last word over its master. After
-// that, a finger that lands later records over the blend of one that has lifted.
-fn layer(finger: Finger) -> (Bool, Frame) { (finger.gesture is not :ride, finger.from) }
+// A finger records over the blend of any that had lifted when it landed. But a finger on a member
+// has the last word over each ride that lands before it lifts. So a ride takes its place when it
+// lands, and any other finger when it lifts, which comes first if they're in the same frame.
+fn layer(finger: Finger) -> Int {
+  if finger.gesture is :ride { 2 * finger.from + 1 } else { 2 * finger.until }
+}
 
 // Records each frame from the song position to just before `until`.
 pub fn Recorder.play(edit self, until: Frame) {
