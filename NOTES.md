@@ -7,6 +7,11 @@
 - **Does a group keep its balance from one pass to the next?** Here it does, since the console
   remembers how far past an end stop each fader was pushed. The price is that trimming a pinned
   fader back isn't heard until that excess is used up.
+- **Where does a write start on a fader that's past an end stop?** Here it starts out there, and
+  blends back to there. So it's heard late and fades early, and the further out the fader is, the
+  steeper that sounds, up to a single step. Starting at the end stop would sound better at first,
+  but a ride that brought the group back would then uncover a jump as large as the excess. Only
+  giving up rule 3 or rule 4 would avoid both.
 - **Is a saved movement a step or a ramp?** Here it's a step: a level holds until the next move.
 - **Does the console keep time?** Here it doesn't. Time passes only as the software sends song
   positions, so the same messages always give the same curves.
@@ -17,7 +22,8 @@
 2. A motor's lag is never recorded as a move: I get the same curves however slow the motors are.
 3. Everything outside an edited passage and its blend stays exactly as it was.
 4. Group members keep their relative levels after hitting an end stop and returning.
-5. A change starts from the earlier pass, and glides back to it, with no jump at either join.
+5. A change starts from the earlier pass, and glides back to it, with no jump at either join. That
+   includes its travel past an end stop, so a later ride can't uncover one.
 6. Undo gives me back exactly the mix that I had before the pass.
 7. A request that the network repeats is carried out only once.
 

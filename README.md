@@ -46,7 +46,9 @@ Time is counted in frames, nominally 100 a second. Faders are numbered from 0, a
 | `motors SPEED` | Sets how many levels a motor travels in a frame. That starts at 10. |
 | `sliders` | Replies with the song position, and then `LEVEL:STATE` for each physical slider. The state is `still`, `driven` or `touched`. |
 
-A finger lands when the song plays through FROM, and starts from the earlier pass's level. It moves in straight lines through its waypoints, which come after FROM and no later than UNTIL, and rests after the last. It lifts at UNTIL, and its change fades out over the next BLEND frames (1 to 1,000). NOTES.md has the finer rules.
+A finger lands when the song plays through FROM, and starts from the earlier pass's level. It moves in straight lines through its waypoints, which come after FROM and no later than UNTIL, and rests after the last. It lifts at UNTIL, and its change fades out over the next BLEND frames (1 to 1,000).
+
+A fader that a trim or a ride has pushed past an end stop remembers how far, and that's where a later finger starts from and fades back to. You only hear the part of each line that's within the end stops. So a write to 300 on a fader that's 600 below the stop is silent for two thirds of its way up, and of its blend. In return, a ride that brings the group back uncovers the rest of those lines, and no step. NOTES.md has the finer rules.
 
 ## What's proved
 - A slider's motor is off in every frame that a finger is on it.

@@ -275,6 +275,20 @@ test "a group keeps its balance when it's brought back in a later pass" {
   expect studio.ask("curve 2 0 100") == "ok 100 0:100"
 }
 
+test "a write on a pinned member glides from beyond the end stop, so a ride uncovers no step" {
+  var studio = studio_after(["song 2 100", "load 0 100 0:800", "group 0 1"])
+  studio.do(["ride 0 0 100 1 1:-600", "play 100", "locate 0"])
+  studio.do(["write 1 10 30 10 20:300", "play 100", "locate 0"])
+  expect studio.ask("curve 1 0 100")
+    == "ok 100 0:0 17:30 18:120 19:210 20:300 31:210 32:120 33:30 34:0"
+
+  studio.do(["ride 0 0 100 1 1:+600", "play 100", "stop"])
+  expect studio.ask("curve 1 0 21")
+    == "ok 21 0:0 11:90 12:180 13:270 14:360 15:450 16:540 17:630 18:720 19:810 20:900"
+  expect studio.ask("curve 1 21 100")
+    == "ok 100 21:900 31:810 32:720 33:630 34:540 35:450 36:360 37:270 38:180 39:90 40:0"
+}
+
 test "a member's motor follows its master, unless a finger holds the member" {
   var studio = studio_with_group(["motors 1023", "write 1 5 30 1", "ride 0 10 50 1 11:-50"])
   studio.do(["play 12"])
