@@ -35,11 +35,23 @@ pub fn Finger.new(
   blend: Blend,
   take path: List<Waypoint>,
 ) -> Finger {
+  claim if succeeds {
+    (result.gesture, result.fader, result.from, result.until, result.blend)
+        == (gesture, fader, from, until, blend)
+      and result.path == old path
+  }
+
   if gesture is :write and path.any(point => point.value < 0) { fail Refusal.bad_arguments }
   is_in_passage = from < until and path.all(point => from < point.at <= until)
   is_rising = every index in 1..path.size { path[index - 1].at < path[index].at }
   if not is_in_passage or not is_rising { fail Refusal.out_of_order }
   Finger { gesture, fader, from, until, blend, path }
+}
+
+pub spec fn Finger.has_script_of(self, other: Finger) -> Bool {
+  (@gesture, @fader, @from, @until, @blend)
+      == (other.gesture, other.fader, other.from, other.until, other.blend)
+    and @path == other.path
 }
 
 pub fn Finger.lead(edit self, take members: List<Fader>) { @members = members }
@@ -61,6 +73,12 @@ pub fn Finger.blend_end(self) -> Int { @until + @blend }
 pub spec fn Finger.reaches(self, fader: Int, frame: Int) -> Bool {
   (fader == @fader or any member in @members { member == fader })
     and @from <= frame < @until + @blend
+}
+
+// The same, if the pass ends at `stop`, which lifts a finger that's down and drops one that isn't
+// yet.
+pub spec fn Finger.reaches_by(self, stop: Int, fader: Int, frame: Int) -> Bool {
+  @reaches(fader, frame) and @from < stop and frame < stop + @blend
 }
 
 pub fn Finger.land(edit self, found: Setting) { @found = found }

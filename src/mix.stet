@@ -56,6 +56,14 @@ pub fn Mix.check_stretch(self, fader: Fader, from: Frame, until: Frame) {
 
 // Replaces the part of a fader's curve that the page covers.
 pub fn Mix.load(edit self, fader: Fader, page: Page) {
+  claim if fails { self == old self }
+  claim every other in 0..@faders() {
+    every frame in 0..@length {
+      @at(other, frame) == (old self).at(other, frame)
+        or (other == fader and frame < page.until and any move in page.moves { move.at <= frame })
+    }
+  }
+
   first = page.moves.first() else fail Refusal.bad_arguments
   @check_stretch(fader, first.at, page.until)
   if not page.is_in_order() { fail Refusal.out_of_order }

@@ -27,13 +27,27 @@ pub type Recorder {
   // Until a finger has landed, `earlier` is the mix itself.
   claim @mix == @earlier or any finger in @fingers { finger.from < @position }
 
-// Whether two mixes agree everywhere but in these fingers' passages and blends.
-pub spec fn is_same_outside(fingers: [Finger], one: Mix, other: Mix) -> Bool {
+  // An open pass has changed only the passages and blends, and only as far as it has played.
+  claim is_same_outside(@fingers, @position, @mix, @earlier)
+  claim is_same_from(@position, @mix, @earlier)
+
+  // Only a load, an undo or the end of a pass changes what the next pass starts from.
+  claim every method except [load, stop, locate, undo] { @earlier == old @earlier }
+
+// Whether two mixes agree everywhere but in the passages and blends that these fingers have in a
+// pass that ends at `stop`.
+pub spec fn is_same_outside(fingers: [Finger], stop: Int, one: Mix, other: Mix) -> Bool {
   every fader in 0..one.faders() {
     every frame in 0..one.length {
       one.at(fader, frame) == other.at(fader, frame)
-        or any finger in fingers { finger.reaches(fader, frame) }
+        or any finger in fingers { finger.reaches_by(stop, fader, frame) }
     }
+  }
+}
+
+pub spec fn is_same_from(start: Int, one: Mix, other: Mix) -> Bool {
+  every fader in 0..one.faders() {
+    every frame in start..one.length { one.at(fader, frame) == other.at(fader, frame) }
   }
 }
 
@@ -93,6 +107,15 @@ pub fn Recorder.group(edit self, master: Fader, members: [Fader]) {
 }
 
 pub fn Recorder.script(edit self, take finger: Finger) {
+  // The passages that the other claims speak of are the ones that were asked for.
+  claim if succeeds {
+    any at, added in @fingers {
+      added.has_script_of(old finger) and @fingers.without(at) == old @fingers
+    }
+  } else {
+    @fingers == old @fingers
+  }
+
   @mix.check_stretch(finger.fader, finger.from, finger.until)
   if finger.from < @position { fail Refusal.passed }
   if @fingers.any(other => other.collides_with(finger)) { fail Refusal.already_touched }
@@ -110,7 +133,6 @@ fn layer(finger: Finger) -> Int {
 
 // Records each frame from the song position to just before `until`.
 pub fn Recorder.play(edit self, until: Frame) {
-  claim if succeeds { is_same_outside(old @fingers, @mix, old @mix) }
   claim if succeeds { keeps_balance(old @fingers, @mix, old @mix) }
   claim @earlier == old @earlier and @history == old @history
   claim if fails { @mix == old @mix or @mix == @earlier }
@@ -123,7 +145,10 @@ pub fn Recorder.play(edit self, until: Frame) {
 // Ends the pass. Fingers that are down lift here, and those that haven't landed are dropped.
 // Returns what the pass revised.
 pub fn Recorder.stop(edit self) -> List<Stretch> {
-  claim if succeeds { is_same_outside(old @fingers, @mix, old @mix) }
+  claim if succeeds {
+    is_same_outside(old @fingers, old @position, @mix, old @earlier)
+  }
+
   claim if succeeds { keeps_balance(old @fingers, @mix, old @mix) }
   claim if succeeds {
     @has_kept_for_undo(old self)
@@ -169,7 +194,10 @@ pub fn Recorder.undo(edit self) -> List<Stretch> {
 
 // Ends the pass and jumps to a frame. Fingers that haven't landed, and are still ahead, are kept.
 pub fn Recorder.locate(edit self, frame: Frame) -> List<Stretch> {
-  claim if succeeds { is_same_outside(old @fingers, @mix, old @mix) }
+  claim if succeeds {
+    is_same_outside(old @fingers, old @position, @mix, old @earlier)
+  }
+
   claim if succeeds { keeps_balance(old @fingers, @mix, old @mix) }
   claim if succeeds { @has_kept_for_undo(old self) }
 
@@ -185,7 +213,7 @@ pub fn Recorder.locate(edit self, frame: Frame) -> List<Stretch> {
 // pass.
 fn Recorder.advance(edit self, until: Frame) {
   proved require @position <= until <= @mix.length
-  claim if succeeds { is_same_outside(old @fingers, @mix, old @mix) }
+  claim if succeeds { is_same_outside(old @fingers, until, @mix, old @earlier) }
   claim if succeeds { keeps_balance(old @fingers, @mix, old @mix) }
 
   {
