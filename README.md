@@ -54,7 +54,7 @@ A fader that a trim or a ride has pushed past an end stop remembers how far, and
 - A slider's motor is off in every frame that a finger is on it.
 - What's recorded doesn't depend on where the sliders are, or on the motors' speed.
 - A whole pass, however it's played, changes nothing outside the scripted passages and their blends. If it ends early, a finger that's down changes only its shorter passage and the blend from there, and one that hasn't landed changes nothing. A load changes only the stretch that it covers.
-- A ride adds the same amount to each fader that it moves, so their relative levels survive the end stops, except where another finger edits one of them. That it moves the right members is only tested.
+- A ride moves its master and the members that `group` named, and no other fader. Any two of them end a pass as far apart as they began it, counting their travel past the end stops, except where a write or a trim edits one of the two. No fader is in two groups.
 - A pass that changes anything saves the mix from before it, and undo restores the latest saved mix exactly. That older passes are kept is only tested.
 - No request makes the server panic.
 

@@ -25,6 +25,7 @@ pub type Finger {
   found: Setting = 0,  // What the mix had when it landed, which is where a write starts from.
 }
   claim @from < @until
+  claim @gesture is :ride or @members.is_empty()
   claim every point in @path { @from < point.at }
 
 pub fn Finger.new(
@@ -54,7 +55,11 @@ pub spec fn Finger.has_script_of(self, other: Finger) -> Bool {
     and @path == other.path
 }
 
-pub fn Finger.lead(edit self, take members: List<Fader>) { @members = members }
+pub fn Finger.lead(edit self, take members: List<Fader>) {
+  proved require @gesture is :ride
+
+  @members = members
+}
 
 pub fn Finger.moves(self, fader: Size) -> Bool {
   fader == @fader or @members.any(member => member == fader)
@@ -69,10 +74,13 @@ pub fn Finger.collides_with(self, other: Finger) -> Bool {
 // The first frame at which the earlier pass has taken over again.
 pub fn Finger.blend_end(self) -> Int { @until + @blend }
 
+pub spec fn Finger.covers(self, fader: Int) -> Bool {
+  fader == @fader or any member in @members { member == fader }
+}
+
 // Whether this fader and frame are in the finger's passage or its blend.
 pub spec fn Finger.reaches(self, fader: Int, frame: Int) -> Bool {
-  (fader == @fader or any member in @members { member == fader })
-    and @from <= frame < @until + @blend
+  @covers(fader) and @from <= frame < @until + @blend
 }
 
 // The same, if the pass ends at `stop`, which lifts a finger that's down and drops one that isn't

@@ -31,6 +31,15 @@ pub type Recorder {
   claim is_same_outside(@fingers, @position, @mix, @earlier)
   claim is_same_from(@position, @mix, @earlier)
 
+  // A ride moves the faders that `group` named, and no others, and they keep their balance.
+  claim every finger in @fingers {
+    if finger.gesture is :ride {
+      every fader: Fader { finger.covers(fader) == @groups.leads(finger.fader, fader) }
+    }
+  }
+  claim keeps_balance(@groups, @fingers, @position, @mix, @earlier)
+  claim every method except [group] { identical(@groups, old @groups) }
+
   // Only a load, an undo or the end of a pass changes what the next pass starts from.
   claim every method except [load, stop, locate, undo] { @earlier == old @earlier }
 
@@ -51,24 +60,27 @@ pub spec fn is_same_from(start: Int, one: Mix, other: Mix) -> Bool {
   }
 }
 
-// Whether any two faders are as far apart in one mix as in the other, at each frame where these
-// fingers ride both of them together or leave both alone.
-pub spec fn keeps_balance(fingers: [Finger], one: Mix, other: Mix) -> Bool {
-  every a in 0..one.faders() {
-    every b in 0..one.faders() {
-      every frame in 0..one.length {
-        one.at(a, frame) - one.at(b, frame) == other.at(a, frame) - other.at(b, frame)
-          or any finger in fingers { sets_apart(finger, a, b, frame) }
+// Whether any two faders of a group are as far apart in one mix as in the other, except where a
+// write or a trim edits one of the two, in a pass that ends at `stop`.
+pub spec fn keeps_balance(
+  groups: Groups,
+  fingers: [Finger],
+  stop: Int,
+  one: Mix,
+  other: Mix,
+) -> Bool {
+  every a: Fader {
+    every b: Fader {
+      if a < one.faders() and b < one.faders() and groups.are_together(a, b) {
+        every frame in 0..one.length {
+          one.at(a, frame) - one.at(b, frame) == other.at(a, frame) - other.at(b, frame)
+            or any finger in fingers {
+              finger.gesture is not :ride
+                and (finger.reaches_by(stop, a, frame) or finger.reaches_by(stop, b, frame))
+            }
+        }
       }
     }
-  }
-}
-
-pub spec fn sets_apart(finger: Finger, a: Int, b: Int, frame: Int) -> Bool {
-  if finger.gesture is :ride {
-    finger.reaches(a, frame) != finger.reaches(b, frame)
-  } else {
-    finger.reaches(a, frame) or finger.reaches(b, frame)
   }
 }
 
@@ -101,6 +113,12 @@ pub fn Recorder.load(edit self, fader: Fader, page: Page) {
 }
 
 pub fn Recorder.group(edit self, master: Fader, members: [Fader]) {
+  claim if succeeds {
+    @groups.has_assigned(old @groups, master, members)
+  } else {
+    identical(@groups, old @groups)
+  }
+
   if ([master] + members).any(fader => fader >= @mix.faders()) { fail Refusal.no_such_fader }
   if @fingers.any(finger => finger.gesture is :ride) { fail Refusal.riding }
   @groups.assign(master, members)
@@ -133,7 +151,6 @@ fn layer(finger: Finger) -> Int {
 
 // Records each frame from the song position to just before `until`.
 pub fn Recorder.play(edit self, until: Frame) {
-  claim if succeeds { keeps_balance(old @fingers, @mix, old @mix) }
   claim @earlier == old @earlier and @history == old @history
   claim if fails { @mix == old @mix or @mix == @earlier }
 
@@ -149,7 +166,10 @@ pub fn Recorder.stop(edit self) -> List<Stretch> {
     is_same_outside(old @fingers, old @position, @mix, old @earlier)
   }
 
-  claim if succeeds { keeps_balance(old @fingers, @mix, old @mix) }
+  claim if succeeds {
+    keeps_balance(@groups, old @fingers, old @position, @mix, old @earlier)
+  }
+
   claim if succeeds {
     @has_kept_for_undo(old self)
   } else {
@@ -198,7 +218,10 @@ pub fn Recorder.locate(edit self, frame: Frame) -> List<Stretch> {
     is_same_outside(old @fingers, old @position, @mix, old @earlier)
   }
 
-  claim if succeeds { keeps_balance(old @fingers, @mix, old @mix) }
+  claim if succeeds {
+    keeps_balance(@groups, old @fingers, old @position, @mix, old @earlier)
+  }
+
   claim if succeeds { @has_kept_for_undo(old self) }
 
   if frame > @mix.length { fail Refusal.past_end }
@@ -214,7 +237,9 @@ pub fn Recorder.locate(edit self, frame: Frame) -> List<Stretch> {
 fn Recorder.advance(edit self, until: Frame) {
   proved require @position <= until <= @mix.length
   claim if succeeds { is_same_outside(old @fingers, until, @mix, old @earlier) }
-  claim if succeeds { keeps_balance(old @fingers, @mix, old @mix) }
+  claim if succeeds {
+    keeps_balance(@groups, old @fingers, until, @mix, old @earlier)
+  }
 
   {
     for edit finger in @fingers {
