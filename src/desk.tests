@@ -1,6 +1,6 @@
 // Random sessions, which are checked against a plain model and against the rules in NOTES.md.
 import ./finger { Finger, Gesture, Waypoint }
-import ./mix { Move, Page }
+import ./mix { Move, Page, Stretch }
 import ./units { Level, Offset }
 
 // The desk is small, so that fingers often meet. Fader 0 is the master of fader 1.
@@ -10,6 +10,9 @@ const length = 40
 type Strip = Int where 0 <= it < faders
 type Instant = Int where 0 <= it < length
 type Gap = Int where 1 <= it <= 6
+
+// There are none after most passes, so that a history builds up.
+type Undos = Int where -3 <= it <= 3
 
 data Touch {
   gesture: Gesture,
@@ -22,7 +25,7 @@ data Touch {
 
 // Fingers are scripted before each stretch is played, and so also while others are down.
 data Leg { touches: List<Touch>, frames: Gap }
-data Pass { start: Instant, legs: List<Leg>, is_undone: Bool }
+data Pass { start: Instant, legs: List<Leg>, undos: Undos }
 data Session { moves: List<(Strip, Instant, Level)>, passes: List<Pass> }
 
 data Script {
@@ -84,6 +87,7 @@ fn Desk.curves(self) -> List<List<Int>> {
 // as the desk does, but piles them up on each fader as they land.
 type Model {
   curves: List<List<Int>>,
+  history: List<List<List<Int>>> = [],
   scripts: List<Script> = [],
   piles: List<List<Script>> = List.filled(faders, []),
   found: Map<(Int, Int), Int> = Map(),  // By a script's fader and first frame.
@@ -171,6 +175,20 @@ fn Model.stop(edit self, position: Int) {
   @scripts.clear()
 }
 
+fn stretches_between(one: [List<Int>], other: [List<Int>]) -> List<Stretch> {
+  var stretches = List<Stretch>()
+  for fader in 0..faders {
+    changed = List
+      .filled_by(length, frame => frame)
+      .filter(frame => one[fader][frame] != other[fader][frame])
+    if changed.first() is some(from) and changed.last() is some(last) {
+      stretches.push(Stretch { fader, from, until: last + 1 })
+    }
+  }
+
+  stretches
+}
+
 // ## The tests
 
 // Plays a session on a desk and on the model, and returns the desk's curves.
@@ -202,19 +220,18 @@ fn play_on_both(session: Session, speed: Speed) -> List<List<Int>> {
     revised = desk.recorder.stop()
     model.stop(desk.recorder.position)
     expect desk.curves() == model.curves
-    for fader in 0..faders {
-      changed = List
-        .filled_by(length, frame => frame)
-        .filter(frame => model.curves[fader][frame] != before[fader][frame])
-      stretch = revised.first_where(stretch => stretch.fader == fader)
-      expect stretch?.from == changed.first()
-        and stretch?.until == changed.last().map(last => last + 1)
-    }
+    expect revised == stretches_between(before, model.curves)
+    if model.curves != before { model.history.push(before) }
 
-    if pass.is_undone and not revised.is_empty() {
-      expect desk.recorder.undo() == revised
-      expect desk.curves() == before
-      model.curves = before
+    for _ in 0..pass.undos {
+      if model.history.pop() is some(restored) {
+        expect desk.recorder.undo() == stretches_between(restored, model.curves)
+        model.curves = restored
+      } else {
+        expect desk.recorder.undo() fails :nothing_to_undo
+      }
+
+      expect desk.curves() == model.curves
     }
   }
 

@@ -40,8 +40,9 @@ pub type Recorder {
   claim keeps_balance(@groups, @fingers, @position, @mix, @earlier)
   claim every method except [group] { identical(@groups, old @groups) }
 
-  // Only a load, an undo or the end of a pass changes what the next pass starts from.
-  claim every method except [load, stop, locate, undo] { @earlier == old @earlier }
+  // Only a load, an undo or the end of a pass changes what can be gone back to.
+  claim every method except [load, stop, locate, undo] { @has_same_past_as(old self) }
+  claim @history.size <= promised_undos(@mix)
 
 // Whether two mixes agree everywhere but in the passages and blends that these fingers have in a
 // pass that ends at `stop`.
@@ -84,14 +85,28 @@ pub spec fn keeps_balance(
   }
 }
 
+// How many passes NOTES.md says can be undone.
+pub spec fn promised_undos(mix: Mix) -> Int {
+  claim 4 <= result <= 100
+
+  size = mix.faders() * mix.length
+  if size <= 1_843_200 { 100 } else { 184_320_000 / size }
+}
+
+pub spec fn Recorder.has_same_past_as(self, before: Recorder) -> Bool {
+  @earlier == before.earlier and @history == before.history
+}
+
 // Whether the pass that was open in `before` has been closed, and will be the next to be undone if
-// it changed anything.
+// it changed anything. The older ones follow in order, less the oldest if there's no room for it.
 pub spec fn Recorder.has_kept_for_undo(self, before: Recorder) -> Bool {
   @earlier == @mix
     and if @mix == before.earlier {
       @history == before.history
+    } else if before.history.size < promised_undos(@mix) {
+      @history == before.history + [before.earlier]
     } else {
-      @history.last() == before.earlier
+      @history == before.history[1..] + [before.earlier]
     }
 }
 
@@ -106,6 +121,12 @@ fn Recorder.check_no_finger_has_landed(self) {
 
 // An undo never goes back past a load, since that would lose what was loaded.
 pub fn Recorder.load(edit self, fader: Fader, page: Page) {
+  claim if succeeds {
+    @earlier == @mix and @history.is_empty()
+  } else {
+    @mix == old @mix and @has_same_past_as(old self)
+  }
+
   @check_no_finger_has_landed()
   @mix.load(fader, page)
   @earlier = @mix
@@ -151,7 +172,6 @@ fn layer(finger: Finger) -> Int {
 
 // Records each frame from the song position to just before `until`.
 pub fn Recorder.play(edit self, until: Frame) {
-  claim @earlier == old @earlier and @history == old @history
   claim if fails { @mix == old @mix or @mix == @earlier }
 
   if until < @position { fail Refusal.passed }
@@ -173,7 +193,7 @@ pub fn Recorder.stop(edit self) -> List<Stretch> {
   claim if succeeds {
     @has_kept_for_undo(old self)
   } else {
-    @mix == @earlier and @earlier == old @earlier
+    @mix == @earlier and @has_same_past_as(old self)
   }
 
   @fingers.retain(finger => finger.from < @position)
@@ -196,6 +216,8 @@ pub fn Recorder.stop(edit self) -> List<Stretch> {
 
 // Any pass might change every curve, so the largest songs keep fewer.
 fn undo_depth(mix: Mix) -> Int {
+  claim result == promised_undos(mix)
+
   min(max_undo_depth, max_settings_kept_for_undo / (mix.faders() * mix.length))
 }
 
@@ -203,7 +225,11 @@ fn undo_depth(mix: Mix) -> Int {
 pub fn Recorder.undo(edit self) -> List<Stretch> {
   claim succeeds
     == (old @history.size > 0 and (old @fingers).all(finger => finger.from >= @position))
-  claim if succeeds { old @history == @history + [@mix] } else { @mix == old @mix }
+  claim if succeeds {
+    old @history == @history + [@mix] and @earlier == @mix
+  } else {
+    @mix == old @mix and @has_same_past_as(old self)
+  }
 
   @check_no_finger_has_landed()
   @earlier = @history.pop() else fail Refusal.nothing_to_undo
@@ -222,7 +248,7 @@ pub fn Recorder.locate(edit self, frame: Frame) -> List<Stretch> {
     keeps_balance(@groups, old @fingers, old @position, @mix, old @earlier)
   }
 
-  claim if succeeds { @has_kept_for_undo(old self) }
+  claim if succeeds { @has_kept_for_undo(old self) } else { @has_same_past_as(old self) }
 
   if frame > @mix.length { fail Refusal.past_end }
   waiting = @fingers.filter(finger => finger.from >= max(@position, frame))
