@@ -19,10 +19,15 @@ pub fn Senders.answer<S: Equal + Copy + Owned>(
   carry_out: fn() -> Text,
 ) -> Text {
   if @latest.find_last_where(last => last.sender == sender) is some(index) {
-    last = @latest[index]
-    if request.id == last.id and request.text == last.text { return last.reply }
-    if request.id <= last.id { return "error {request.id} stale {last.id}\n" }
-    _ = @latest.remove(index)
+    last = @latest.remove(index)
+    if request.id <= last.id {
+      is_repeat = request.id == last.id and request.text == last.text
+      reply = if is_repeat { last.reply } else { "error {request.id} stale {last.id}\n" }
+
+      // It's still there, and may well ask again.
+      @latest.push(last)
+      return reply
+    }
   }
 
   if @latest.size >= max_senders { _ = @latest.remove(0) }

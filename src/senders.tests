@@ -14,6 +14,15 @@ test "when there are too many senders, the one that has been quiet longest is fo
   expect senders.ask(1, 1, "again") == "again"
 }
 
+test "a sender that keeps asking for its reply isn't forgotten" {
+  var senders = Senders<Int>()
+  _ = senders.ask(0, 1, "first")
+  for other in 1..=2 * max_senders {
+    _ = senders.ask(other, 1, "first")
+    expect senders.ask(0, 1, "again") == "first"
+  }
+}
+
 test "however requests are repeated and reordered, none runs twice or after a later one" (
   arrivals: List<(Bool, u8)>,
 ) {
