@@ -19,6 +19,9 @@ import ./senders { Senders }
 const host: Host = "127.0.0.1"
 const max_datagram_size = 65_536
 
+// No command is run unless Senders has found that its request is new.
+claim before commands.reply_to(_, _) inside Senders.answer { not commands.reply_to called }
+
 data Options is cli.Cli {
   port: net.Port,  // where to listen, on this machine
 }
