@@ -1,4 +1,6 @@
 // A scripted finger: when it's on its slider, how it moves, and what that does to the mix.
+part joins
+
 import ./refusal { Refusal }
 import ./units { Blend, Fader, Frame, Level, Offset, Setting, level_of }
 
@@ -27,6 +29,9 @@ pub type Finger {
   claim @from < @until
   claim @gesture is :ride or @members.is_empty()
   claim every point in @path { @from < point.at }
+  claim every later in 0..@path.size {
+    every earlier in 0..later { @path[earlier].at < @path[later].at }
+  }
 
 pub fn Finger.new(
   gesture: Gesture,
@@ -98,9 +103,26 @@ pub fn Finger.lift_by(edit self, frame: Frame) {
   @until = min(@until, frame)
 }
 
+// Whether a value is less than one level from the straight line through two (frame, value) points.
+spec fn is_on_line(start: (Int, Int), end: (Int, Int), frame: Int, value: Int) -> Bool {
+  frames = end.0 - start.0
+  -frames < (value - start.1) * frames - (end.1 - start.1) * (frame - start.0) < frames
+}
+
 // Follows the path, which begins at `start`. Once the finger has lifted, the value stays as it was.
 fn Finger.path_value(self, start: Setting, frame: Frame) -> Setting {
   proved require @from <= frame
+  spec stops = [(Int(@from), Int(start))] + @path.map(point => (Int(point.at), Int(point.value)))
+  spec time = min(frame, @until)
+
+  // It goes straight from each waypoint to the next, and rests after the last.
+  claim every index in 1..stops.size {
+    if stops[index - 1].0 <= time <= stops[index].0 {
+      is_on_line(stops[index - 1], stops[index], time, result)
+    }
+  }
+
+  claim if time >= stops[stops.size - 1].0 { result == stops[stops.size - 1].1 }
 
   now = min(frame, @until)
   next = @path.partition_point(point => point.at <= now)
@@ -131,9 +153,34 @@ pub fn Finger.offset(self, frame: Frame) -> Int {
   @faded(@path_value(0, frame), frame)
 }
 
+// How far from `under` the finger has a fader, or would have if it hadn't lifted.
+pub spec fn Finger.full_change(self, under: Int, frame: Frame) -> Int {
+  if frame < @from {
+    0
+  } else if @gesture is :write {
+    @path_value(@found, frame) - under
+  } else {
+    @path_value(0, frame)
+  }
+}
+
+// What a fader that the finger moves has at a frame, if it would have had `under` without it.
+pub spec fn Finger.over(self, under: Int, frame: Frame) -> Int {
+  frames_left = @until + @blend - frame
+  if frames_left >= @blend {
+    under + @full_change(under, frame)
+  } else if frames_left > 0 {
+    under + @full_change(under, frame) * frames_left / @blend
+  } else {
+    under
+  }
+}
+
 // What to record at a frame of the passage or its blend, where the earlier pass has `earlier`.
 pub fn Finger.recorded(self, earlier: Setting, frame: Frame) -> Int {
   proved require @from <= frame < @blend_end()
+
+  claim result == @over(earlier, frame)
 
   // A change begins at the earlier pass's own level.
   claim if frame == @from {

@@ -1,0 +1,59 @@
+// Proofs that a finger joins whatever is under it with no jump.
+part of finger
+
+// A finger changes nothing where it lands. Its blend is a straight line, from its whole change
+// where it lifts to none at the end.
+pub proof fn joins_are_straight(finger: Finger, under: Int, frame: Frame) {
+  claim if frame == finger.from and (finger.gesture is not :write or finger.found == under) {
+    finger.over(under, frame) == under
+  }
+
+  claim if finger.until <= frame <= finger.until + finger.blend {
+    is_on_line(
+      (finger.until, finger.full_change(under, frame)),
+      (finger.until + finger.blend, 0),
+      frame,
+      finger.over(under, frame) - under,
+    )
+  }
+}
+
+// From the lift on, a fader moves in one frame by no more than what's under it does, plus an even
+// share of the way back, plus rounding.
+pub proof fn blend_has_no_jump(
+  finger: Finger,
+  under: Int,
+  next_under: Int,
+  frame: Frame,
+  next: Frame,
+) {
+  require finger.until <= frame and next == frame + 1
+
+  spec step = finger.over(next_under, next) - finger.over(under, frame)
+  spec change = finger.full_change(under, frame)
+  claim step.abs() <= (next_under - under).abs() + change.abs() / finger.blend + 2
+
+  spec blend = finger.blend
+  spec left = finger.until + blend - frame
+  spec drift = next_under - under
+  if left > 0 {
+    joins_are_straight(finger, under, frame)
+    joins_are_straight(finger, next_under, next)
+
+    // A write holds its own level, so less of the drift under it gets through.
+    spec through = if finger.gesture is :write { blend - left + 1 } else { blend }
+    prove finger.full_change(next_under, next)
+      == if finger.gesture is :write { change - drift } else { change }
+    prove -2 * blend < step * blend - (drift * through - change) < 2 * blend
+    share_is_small(step, drift, through, change, blend)
+  }
+}
+
+proof fn share_is_small(step: Int, drift: Int, through: Int, change: Int, blend: Int) {
+  require 1 <= through <= blend
+  require -2 * blend < step * blend - (drift * through - change) < 2 * blend
+  claim step.abs() <= drift.abs() + change.abs() / blend + 2
+
+  prove (drift * through).abs() <= drift.abs() * blend
+  prove (step.abs() - drift.abs() - 2) * blend < change.abs()
+}
