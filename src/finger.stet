@@ -24,7 +24,8 @@ pub type Finger {
   pub readonly blend: Blend,
   path: List<Waypoint>,
   members: List<Fader> = [],  // The other faders that a ride moves.
-  found: Setting = 0,  // What the mix had when it landed, which is where a write starts from.
+  // What the mix had when it landed, which is where a write starts from.
+  pub readonly found: Setting = 0,
 }
   claim @from < @until
   claim @gesture is :ride or @members.is_empty()
@@ -96,9 +97,14 @@ pub spec fn Finger.reaches_by(self, stop: Int, fader: Int, frame: Int) -> Bool {
 
 pub fn Finger.land(edit self, found: Setting) { @found = found }
 
+pub spec fn Finger.lifted_by(self, frame: Frame) -> Finger {
+  if @from < frame < @until { Finger { ..self, until: frame } } else { self }
+}
+
 // Cuts the passage short, unless it has ended by `frame`.
 pub fn Finger.lift_by(edit self, frame: Frame) {
   proved require @from < frame
+  claim self == (old self).lifted_by(frame)
 
   @until = min(@until, frame)
 }
@@ -166,6 +172,8 @@ pub spec fn Finger.full_change(self, under: Int, frame: Frame) -> Int {
 
 // What a fader that the finger moves has at a frame, if it would have had `under` without it.
 pub spec fn Finger.over(self, under: Int, frame: Frame) -> Int {
+  opaque
+
   frames_left = @until + @blend - frame
   if frames_left >= @blend {
     under + @full_change(under, frame)

@@ -103,6 +103,7 @@ pub fn Mix.page(self, fader: Fader, from: Frame, until: Frame, max_moves: Size) 
 // Records as much of a finger's passage and blend as lies in `from..until`.
 pub fn Mix.record(edit self, finger: Finger, from: Frame, until: Frame) {
   proved require until <= @length
+  claim succeeds or fails :too_far
   claim @has_shape_of(old self)
   claim every fader in 0..@faders() {
     every frame in 0..@length {
@@ -123,6 +124,16 @@ pub fn Mix.record(edit self, finger: Finger, from: Frame, until: Frame) {
     }
   }
 
+  claim if succeeds {
+    every fader in 0..@faders() {
+      every frame in from..until {
+        if finger.reaches(fader, frame) {
+          @at(fader, frame) == finger.over((old self).at(fader, frame), frame)
+        }
+      }
+    }
+  }
+
   first = max(from, finger.from)
   end = min(until, finger.blend_end())
   if first >= end { return }
@@ -138,10 +149,15 @@ pub fn Mix.record(edit self, finger: Finger, from: Frame, until: Frame) {
 
 fn record_on(edit curve: List<Setting>, finger: Finger, first: Frame, end: Frame) {
   proved require finger.from <= first < end <= finger.blend_end() and end <= curve.size
+  claim succeeds or fails :too_far
   claim curve.size == old curve.size
   claim every frame in 0..curve.size { first <= frame < end or curve[frame] == (old curve)[frame] }
   claim if succeeds and finger.gesture is not :write {
     every frame in first..end { curve[frame] == (old curve)[frame] + finger.offset(frame) }
+  }
+
+  claim if succeeds {
+    every frame in first..end { curve[frame] == finger.over((old curve)[frame], frame) }
   }
 
   for frame in first..end {

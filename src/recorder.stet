@@ -85,6 +85,63 @@ pub spec fn keeps_balance(
   }
 }
 
+// What a fader has at a frame once each of these fingers has gone over `earlier` in turn.
+pub spec fn layered(fingers: [Finger], earlier: Int, fader: Int, frame: Frame) -> Int {
+  top = fingers.last() else return earlier
+  under = layered(fingers[..fingers.size - 1], earlier, fader, frame)
+  if top.reaches(fader, frame) { top.over(under, frame) } else { under }
+}
+
+// Whether a stretch of a mix is just what these fingers make of the earlier one, where each that
+// lands there starts from what those under it have left.
+pub spec fn is_recorded(
+  fingers: [Finger],
+  from: Frame,
+  until: Frame,
+  mix: Mix,
+  earlier: Mix,
+) -> Bool {
+  opaque
+
+  every fader in 0..mix.faders() {
+    every frame in from..until {
+      mix.at(fader, frame) == layered(fingers, earlier.at(fader, frame), fader, frame)
+    }
+  }
+    and every index, finger in fingers {
+      if from <= finger.from < until {
+        finger.found == layered(
+          fingers[..index],
+          earlier.at(finger.fader, finger.from),
+          finger.fader,
+          finger.from,
+        )
+      }
+    }
+}
+
+// Whether the frames that have been played since `before` are recorded, and the ones before them
+// and the fingers' scripts are as they were.
+pub spec fn Recorder.has_played_on_from(self, before: Recorder) -> Bool {
+  is_recorded(@fingers, before.position, @position, @mix, @earlier)
+    and every fader in 0..@mix.faders() {
+      every frame in 0..before.position { @mix.at(fader, frame) == before.mix.at(fader, frame) }
+    }
+    and @fingers.size == before.fingers.size
+    and every index, finger in before.fingers {
+      if before.position <= finger.from < @position {
+        @fingers[index].has_script_of(finger)
+      } else {
+        @fingers[index] == finger
+      }
+    }
+}
+
+// The fingers that have landed before `stop`, once any that are still down there have lifted.
+pub spec fn lifted(fingers: [Finger], stop: Frame) -> [Finger] {
+  fingers.filter(finger => finger.from < stop).map(finger => finger.lifted_by(stop))
+}
+
 // How many passes NOTES.md says can be undone.
 pub spec fn promised_undos(mix: Mix) -> Int {
   claim 4 <= result <= 100
@@ -172,7 +229,13 @@ fn layer(finger: Finger) -> Int {
 
 // Records each frame from the song position to just before `until`.
 pub fn Recorder.play(edit self, until: Frame) {
-  claim if fails { @mix == old @mix or @mix == @earlier }
+  claim if succeeds {
+    @position == until and @has_played_on_from(old self)
+  } else {
+    @mix == old @mix or @mix == @earlier
+  }
+
+  claim if old @position <= until <= @mix.length { succeeds or fails :too_far }
 
   if until < @position { fail Refusal.passed }
   if until > @mix.length { fail Refusal.past_end }
@@ -182,6 +245,11 @@ pub fn Recorder.play(edit self, until: Frame) {
 // Ends the pass. Fingers that are down lift here, and those that haven't landed are dropped.
 // Returns what the pass revised.
 pub fn Recorder.stop(edit self) -> List<Stretch> {
+  claim succeeds or fails :too_far
+  claim if succeeds {
+    is_recorded(lifted(old @fingers, old @position), old @position, @mix.length, @mix, old @earlier)
+  }
+
   claim if succeeds {
     is_same_outside(old @fingers, old @position, @mix, old @earlier)
   }
@@ -240,6 +308,11 @@ pub fn Recorder.undo(edit self) -> List<Stretch> {
 
 // Ends the pass and jumps to a frame. Fingers that haven't landed, and are still ahead, are kept.
 pub fn Recorder.locate(edit self, frame: Frame) -> List<Stretch> {
+  claim if frame <= @mix.length { succeeds or fails :too_far }
+  claim if succeeds {
+    is_recorded(lifted(old @fingers, old @position), old @position, @mix.length, @mix, old @earlier)
+  }
+
   claim if succeeds {
     is_same_outside(old @fingers, old @position, @mix, old @earlier)
   }
@@ -262,13 +335,18 @@ pub fn Recorder.locate(edit self, frame: Frame) -> List<Stretch> {
 // pass.
 fn Recorder.advance(edit self, until: Frame) {
   proved require @position <= until <= @mix.length
+  claim succeeds or fails :too_far
+  claim if succeeds { @position == until and @has_played_on_from(old self) }
   claim if succeeds { is_same_outside(old @fingers, until, @mix, old @earlier) }
   claim if succeeds {
     keeps_balance(@groups, old @fingers, until, @mix, old @earlier)
   }
 
   {
-    for edit finger in @fingers {
+    for index, edit finger in @fingers {
+      invariant keeps_balance(@groups, old @fingers, until, @mix, @earlier)
+      invariant is_recorded(@fingers[..index], @position, until, @mix, @earlier)
+
       if @position <= finger.from < until { finger.land(@mix.setting(finger.fader, finger.from)) }
       @mix.record(finger, @position, until)
     }
