@@ -2,6 +2,8 @@
 // motor's lag can't get into a recording.
 //
 // A pass is everything that's played until the song stops or jumps.
+part layers
+
 import ./finger { Finger }
 import ./groups { Groups }
 import ./mix { Mix, Page, Stretch }
@@ -26,6 +28,14 @@ pub type Recorder {
 
   // Until a finger has landed, `earlier` is the mix itself.
   claim @mix == @earlier or any finger in @fingers { finger.from < @position }
+
+  // One slider has one finger at a time, and each finger is recorded in its proper place.
+  claim every upper in 0..@fingers.size {
+    every lower in 0..upper {
+      not @fingers[lower].collides_with(@fingers[upper])
+        and layer(@fingers[lower]) <= layer(@fingers[upper])
+    }
+  }
 
   // An open pass has changed only the passages and blends, and only as far as it has played.
   claim is_same_outside(@fingers, @position, @mix, @earlier)
@@ -346,6 +356,15 @@ fn Recorder.advance(edit self, until: Frame) {
     for index, edit finger in @fingers {
       invariant keeps_balance(@groups, old @fingers, until, @mix, @earlier)
       invariant is_recorded(@fingers[..index], @position, until, @mix, @earlier)
+
+      // A ride moves all of a group or none of it.
+      prove every a: Fader {
+        every b: Fader {
+          if finger.gesture is :ride and @groups.are_together(a, b) {
+            finger.covers(a) == finger.covers(b)
+          }
+        }
+      }
 
       if @position <= finger.from < until { finger.land(@mix.setting(finger.fader, finger.from)) }
       @mix.record(finger, @position, until)

@@ -1,0 +1,52 @@
+// Proofs about which finger goes over which. They don't mention how the recorder sorts them.
+part of recorder
+
+// Where two fingers move one fader, the one underneath had lifted when the other landed. The one
+// exception is a ride, which goes under a finger on a member that hadn't lifted when it landed.
+pub proof fn later_fingers_go_over(recorder: Recorder, lower: Size, upper: Size, fader: Fader) {
+  require lower < upper < recorder.fingers.size
+
+  spec under = recorder.fingers[lower]
+  spec over = recorder.fingers[upper]
+  claim if under.covers(fader) and over.covers(fader) {
+    under.until <= over.from
+      or (under.gesture is :ride
+        and over.gesture is not :ride
+        and fader != under.fader
+        and under.from < over.until)
+  }
+}
+
+// While a finger is down, nothing holds its own fader back, or adds to it.
+pub proof fn finger_has_last_word(recorder: Recorder, index: Size, earlier: Int, frame: Frame) {
+  require index < recorder.fingers.size and recorder.fingers[index].is_down(frame)
+
+  spec finger = recorder.fingers[index]
+  spec under = layered(recorder.fingers[..index], earlier, finger.fader, frame)
+  claim layered(recorder.fingers, earlier, finger.fader, frame)
+    == under + finger.full_change(under, frame)
+
+  prove every upper in index + 1..recorder.fingers.size {
+    not recorder.fingers[upper].reaches(finger.fader, frame)
+  } by {
+    later_fingers_go_over(recorder, index, upper, finger.fader)
+  }
+
+  idle_fingers_add_nothing(recorder.fingers, index + 1, earlier, finger.fader, frame)
+}
+
+proof fn idle_fingers_add_nothing(
+  fingers: [Finger],
+  first: Int,
+  earlier: Int,
+  fader: Int,
+  frame: Frame,
+) {
+  require 0 <= first <= fingers.size
+  require every index in first..fingers.size { not fingers[index].reaches(fader, frame) }
+  claim layered(fingers, earlier, fader, frame) == layered(fingers[..first], earlier, fader, frame)
+
+  if first < fingers.size {
+    idle_fingers_add_nothing(fingers[..fingers.size - 1], first, earlier, fader, frame)
+  }
+}
