@@ -2,7 +2,7 @@
 // motor's lag can't get into a recording.
 //
 // A pass is everything that's played until the song stops or jumps.
-part layers
+part layers, rules
 
 import ./finger { Finger }
 import ./groups { Groups }
@@ -53,129 +53,6 @@ pub type Recorder {
   // Only a load, an undo or the end of a pass changes what can be gone back to.
   claim every method except [load, stop, locate, undo] { @has_same_past_as(old self) }
   claim @history.size <= promised_undos(@mix)
-
-// Whether two mixes agree everywhere but in the passages and blends that these fingers have in a
-// pass that ends at `stop`.
-pub spec fn is_same_outside(fingers: [Finger], stop: Int, one: Mix, other: Mix) -> Bool {
-  every fader in 0..one.faders() {
-    every frame in 0..one.length {
-      one.at(fader, frame) == other.at(fader, frame)
-        or any finger in fingers { finger.reaches_by(stop, fader, frame) }
-    }
-  }
-}
-
-pub spec fn is_same_from(start: Int, one: Mix, other: Mix) -> Bool {
-  every fader in 0..one.faders() {
-    every frame in start..one.length { one.at(fader, frame) == other.at(fader, frame) }
-  }
-}
-
-// Whether any two faders of a group are as far apart in one mix as in the other, except where a
-// write or a trim edits one of the two, in a pass that ends at `stop`.
-pub spec fn keeps_balance(
-  groups: Groups,
-  fingers: [Finger],
-  stop: Int,
-  one: Mix,
-  other: Mix,
-) -> Bool {
-  every a: Fader {
-    every b: Fader {
-      if a < one.faders() and b < one.faders() and groups.are_together(a, b) {
-        every frame in 0..one.length {
-          one.at(a, frame) - one.at(b, frame) == other.at(a, frame) - other.at(b, frame)
-            or any finger in fingers {
-              finger.gesture is not :ride
-                and (finger.reaches_by(stop, a, frame) or finger.reaches_by(stop, b, frame))
-            }
-        }
-      }
-    }
-  }
-}
-
-// What a fader has at a frame once each of these fingers has gone over `earlier` in turn.
-pub spec fn layered(fingers: [Finger], earlier: Int, fader: Int, frame: Frame) -> Int {
-  top = fingers.last() else return earlier
-  under = layered(fingers[..fingers.size - 1], earlier, fader, frame)
-  if top.reaches(fader, frame) { top.over(under, frame) } else { under }
-}
-
-// Whether a stretch of a mix is just what these fingers make of the earlier one, where each that
-// lands there starts from what those under it have left.
-pub spec fn is_recorded(
-  fingers: [Finger],
-  from: Frame,
-  until: Frame,
-  mix: Mix,
-  earlier: Mix,
-) -> Bool {
-  opaque
-
-  every fader in 0..mix.faders() {
-    every frame in from..until {
-      mix.at(fader, frame) == layered(fingers, earlier.at(fader, frame), fader, frame)
-    }
-  }
-    and every index, finger in fingers {
-      if from <= finger.from < until {
-        finger.found == layered(
-          fingers[..index],
-          earlier.at(finger.fader, finger.from),
-          finger.fader,
-          finger.from,
-        )
-      }
-    }
-}
-
-// Whether the frames that have been played since `before` are recorded, and the ones before them
-// and the fingers' scripts are as they were.
-pub spec fn Recorder.has_played_on_from(self, before: Recorder) -> Bool {
-  is_recorded(@fingers, before.position, @position, @mix, @earlier)
-    and every fader in 0..@mix.faders() {
-      every frame in 0..before.position { @mix.at(fader, frame) == before.mix.at(fader, frame) }
-    }
-    and @fingers.size == before.fingers.size
-    and every index, finger in before.fingers {
-      if before.position <= finger.from < @position {
-        @fingers[index].has_script_of(finger)
-      } else {
-        @fingers[index] == finger
-      }
-    }
-}
-
-// The fingers that have landed before `stop`, once any that are still down there have lifted.
-pub spec fn lifted(fingers: [Finger], stop: Frame) -> [Finger] {
-  fingers.filter(finger => finger.from < stop).map(finger => finger.lifted_by(stop))
-}
-
-// How many passes NOTES.md says can be undone.
-pub spec fn promised_undos(mix: Mix) -> Int {
-  claim 4 <= result <= 100
-
-  size = mix.faders() * mix.length
-  if size <= 1_843_200 { 100 } else { 184_320_000 / size }
-}
-
-pub spec fn Recorder.has_same_past_as(self, before: Recorder) -> Bool {
-  @earlier == before.earlier and @history == before.history
-}
-
-// Whether the pass that was open in `before` has been closed, and will be the next to be undone if
-// it changed anything. The older ones follow in order, less the oldest if there's no room for it.
-pub spec fn Recorder.has_kept_for_undo(self, before: Recorder) -> Bool {
-  @earlier == @mix
-    and if @mix == before.earlier {
-      @history == before.history
-    } else if before.history.size < promised_undos(@mix) {
-      @history == before.history + [before.earlier]
-    } else {
-      @history == before.history[1..] + [before.earlier]
-    }
-}
 
 pub fn Recorder.new(faders: FaderCount, length: SongLength) -> Recorder {
   mix = Mix(faders, length)
