@@ -48,6 +48,42 @@ pub fn Mix.level(self, fader: Size, frame: Frame) -> Level {
   level_of(@setting(fader, frame))
 }
 
+// Whether a fader is heard at each of a page's levels, from that move until the next.
+pub spec fn Mix.sounds_like(self, fader: Fader, page: Page) -> Bool {
+  fader < @curves.size and describes(page.moves, page.until, @curves[fader].value)
+}
+
+spec fn describes(moves: [Move], until: Int, curve: [Setting]) -> Bool {
+  every index, move in moves {
+    is_held(curve, move, if index + 1 < moves.size { moves[index + 1].at } else { until })
+  }
+}
+
+spec fn is_held(curve: [Setting], move: Move, until: Int) -> Bool {
+  move.at < until <= curve.size
+    and every frame in move.at..until { Int(curve[frame]).clamp(0, 1023) == move.level }
+}
+
+// Whether a fader now sounds like a page, and all that the page doesn't cover is as it was.
+pub spec fn Mix.has_loaded(self, before: Mix, fader: Fader, page: Page) -> Bool {
+  @sounds_like(fader, page) and every other in 0..@faders() {
+    every frame in 0..@length {
+      @at(other, frame) == before.at(other, frame)
+        or (other == fader and frame < page.until and any move in page.moves { move.at <= frame })
+    }
+  }
+}
+
+pub spec fn Mix.differs_only_in(self, stretches: [Stretch], other: Mix) -> Bool {
+  every fader in 0..@faders() {
+    every frame in 0..@length {
+      @at(fader, frame) == other.at(fader, frame) or any stretch in stretches {
+        stretch.fader == fader and stretch.from <= frame < stretch.until
+      }
+    }
+  }
+}
+
 pub fn Mix.check_stretch(self, fader: Fader, from: Frame, until: Frame) {
   if fader >= @curves.size { fail Refusal.no_such_fader }
   if from >= until { fail Refusal.out_of_order }
@@ -56,13 +92,7 @@ pub fn Mix.check_stretch(self, fader: Fader, from: Frame, until: Frame) {
 
 // Replaces the part of a fader's curve that the page covers.
 pub fn Mix.load(edit self, fader: Fader, page: Page) {
-  claim if fails { self == old self }
-  claim every other in 0..@faders() {
-    every frame in 0..@length {
-      @at(other, frame) == (old self).at(other, frame)
-        or (other == fader and frame < page.until and any move in page.moves { move.at <= frame })
-    }
-  }
+  claim if succeeds { @has_loaded(old self, fader, page) } else { self == old self }
 
   first = page.moves.first() else fail Refusal.bad_arguments
   @check_stretch(fader, first.at, page.until)
@@ -70,7 +100,17 @@ pub fn Mix.load(edit self, fader: Fader, page: Page) {
 
   @curves[fader].edit_value(curve => {
     for index, move in page.moves {
-      for frame in move.at..page.end_of_move(index) { curve[frame] = Setting(move.level) }
+      invariant every done in 0..index { is_held(curve, page.moves[done], page.end_of_move(done)) }
+
+      spec before = curve
+      for frame in move.at..page.end_of_move(index) {
+        invariant curve.size == before.size
+        invariant every other in 0..frame {
+          curve[other] == if other < move.at { before[other] } else { move.level }
+        }
+
+        curve[frame] = Setting(move.level)
+      }
     }
   })
 }
@@ -79,7 +119,9 @@ fn Page.end_of_move(self, index: Size) -> Frame { @moves.get(index + 1)?.at else
 
 fn Page.is_in_order(self) -> Bool {
   claim if result {
-    every move in @moves { move.at < @until }
+    every later, move in @moves {
+      move.at < @until and every earlier in 0..later { @moves[earlier].at < move.at }
+    }
   }
 
   every index in 0..@moves.size { @moves[index].at < min(@end_of_move(index), @until) }
@@ -87,10 +129,20 @@ fn Page.is_in_order(self) -> Bool {
 
 // Returns a stretch of a fader's curve, or as much of it as `max_moves` moves can describe.
 pub fn Mix.page(self, fader: Fader, from: Frame, until: Frame, max_moves: Size) -> Page {
+  claim succeeds == (fader < @faders() and from < until <= @length)
+  claim if succeeds and max_moves > 0 {
+    @sounds_like(fader, result)
+      and result.moves.first()?.at == from
+      and (result.until == until or (result.until < until and result.moves.size == max_moves))
+  }
+
   @check_stretch(fader, from, until)
 
   var moves = List<Move>()
   for at in from..until {
+    invariant describes(moves, at, @curves[fader].value)
+    invariant if at == from { moves.is_empty() } else { moves.first()?.at == from }
+
     level = @level(fader, at)
     if moves.last()?.level == level { continue }
     if moves.size == max_moves { return Page { moves, until: at } }
@@ -170,6 +222,7 @@ fn record_on(edit curve: List<Setting>, finger: Finger, first: Frame, end: Frame
 pub fn Mix.differences(self, other: Mix) -> List<Stretch> {
   proved require @has_shape_of(other)
   claim result.is_empty() == (self == other)
+  claim @differs_only_in(result, other)
 
   var stretches = List<Stretch>()
   for fader, curve in @curves {

@@ -66,7 +66,7 @@ fn Recorder.check_no_finger_has_landed(self) {
 // An undo never goes back past a load, since that would lose what was loaded.
 pub fn Recorder.load(edit self, fader: Fader, page: Page) {
   claim if succeeds {
-    @earlier == @mix and @history.is_empty()
+    @mix.has_loaded(old @mix, fader, page) and @earlier == @mix and @history.is_empty()
   } else {
     @mix == old @mix and @has_same_past_as(old self)
   }
@@ -133,6 +133,7 @@ pub fn Recorder.play(edit self, until: Frame) {
 // Returns what the pass revised.
 pub fn Recorder.stop(edit self) -> List<Stretch> {
   claim succeeds or fails :too_far
+  claim if succeeds { @mix.differs_only_in(result, old @earlier) }
   claim if succeeds {
     is_recorded(lifted(old @fingers, old @position), old @position, @mix.length, @mix, old @earlier)
   }
@@ -178,6 +179,7 @@ fn undo_depth(mix: Mix) -> Int {
 
 // Takes back the latest pass that changed anything, and returns what that revised.
 pub fn Recorder.undo(edit self) -> List<Stretch> {
+  claim if succeeds { (old @mix).differs_only_in(result, @mix) }
   claim succeeds
     == (old @history.size > 0 and (old @fingers).all(finger => finger.from >= @position))
   claim if succeeds {
@@ -196,6 +198,7 @@ pub fn Recorder.undo(edit self) -> List<Stretch> {
 // Ends the pass and jumps to a frame. Fingers that haven't landed, and are still ahead, are kept.
 pub fn Recorder.locate(edit self, frame: Frame) -> List<Stretch> {
   claim if frame <= @mix.length { succeeds or fails :too_far }
+  claim if succeeds { @mix.differs_only_in(result, old @earlier) }
   claim if succeeds {
     is_recorded(lifted(old @fingers, old @position), old @position, @mix.length, @mix, old @earlier)
   }
