@@ -52,7 +52,7 @@ A fader that a trim or a ride has pushed past an end stop remembers how far, and
 
 ## What's proved
 - A slider's motor is off in every frame that a finger is on it.
-- What's recorded doesn't depend on where the sliders are, or on the motors' speed.
+- Whatever the command, neither what's recorded nor any reply but that of `sliders` depends on where the sliders are, or on the motors' speed.
 - A whole pass, however it's played, changes nothing outside the scripted passages and their blends. If it ends early, a finger that's down changes only its shorter passage and the blend from there, and one that hasn't landed changes nothing.
 - A finger goes straight from each waypoint to the next, and its blend goes straight back to what's under it, each to within a level. Its blend has no step larger than an even share of the way back, plus 2 for rounding and any step in what's under it. All of that counts travel past the end stops.
 - Each frame that's played is the earlier pass with every finger that reaches it laid over it in turn. A finger starts from what those under it left, and a stop or a jump finishes every blend. Within the song, playing forward and stopping are refused only with `too_far`.
@@ -61,6 +61,7 @@ A fader that a trim or a ride has pushed past an end stop remembers how far, and
 - A pass that changes anything saves the mix from before it, and each undo restores the latest saved mix exactly, back through as many passes as NOTES.md promises. Only a load or a new song loses them sooner. Undo is refused only if there's none left, or a finger has landed.
 - A load that's accepted sets the levels that it lists, and changes nothing else. `curve` gives the mix's own levels for any stretch of the song. The stretches that `stop`, `locate` and `undo` report include every frame that changed. That they're no wider is only tested.
 - A new request is carried out once. A repeat gets the first reply, and neither it nor an older request is carried out, until 1,024 other senders have been heard from since its own last was. No command is run without that check. That the check is given the right sender and id is only tested.
+- A refused command leaves the desk as it was, unless the reason is `too_far`.
 - No request makes the server panic.
 
 The rest is only tested, by examples and by random sessions against a plain model: and the wording of requests and replies. test/largest.stet runs the largest song over a real socket. At that size the server needs about 560 MB, and playing the whole hour in one request, under 4,096 rides of every fader, takes about 2 seconds.

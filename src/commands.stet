@@ -19,6 +19,9 @@ pub fn reply_to(edit song: Desk?, request: Request) -> Text {
 }
 
 fn run(edit song: Desk?, command: Command) -> List<Text> fails Refusal {
+  // No refusal changes anything, but for a pass that's discarded.
+  claim succeeds or fails :too_far or identical(song, old song)
+
   match command {
     :song(faders, length) => {
       song = Desk(faders, length)
@@ -65,3 +68,20 @@ fn opened(edit song: Desk?) -> edit Desk fails Refusal {
 }
 
 fn describe(stretch: Stretch) -> Text { "{stretch.fader}:{stretch.from}:{stretch.until}" }
+
+// Whatever the command, two desks are left with the same recording, and give the same reply unless
+// it's to `sliders`, wherever their sliders are and however slow their motors.
+pub fn no_command_sees_lag(take one: Desk, take other: Desk, command: Command) -> ProofOnly<Bool> {
+  proved require identical(one.recorder, other.recorder)
+  claim result
+
+  var first: Desk? = one, second: Desk? = other
+  first_reply = run(edit first, command) catch refusal { [refusal.name] }
+  second_reply = run(edit second, command) catch refusal { [refusal.name] }
+  proof_only(
+    first is some(a)
+      and second is some(b)
+      and identical(a.recorder, b.recorder)
+      and (command is :sliders or first_reply == second_reply)
+  )
+}
