@@ -59,6 +59,43 @@ test "a repeated undo takes back only one pass" {
   })
 }
 
+type Client = Int where 0 <= it < 3
+type Arrival = next(Client) | again(Client, u8) | junk(Client)
+type Arrivals = List<Arrival> where it.size <= 24
+
+test "whatever the network repeats or slips in between, each undo takes back one pass" (
+  arrivals: Arrivals,
+) {
+  with_server(() => {
+    var commands: List<Str> = ["song 1 2"]
+    for _ in 0..24 { commands.extend(["trim 0 0 1 1 1:1", "play 2", "locate 0"]) }
+    for id, command in commands { expect send("studio", "{id} {command}").starts_with("ok") }
+    for client in 0..3 { udp_connect_to("client-{client}", 8090) }
+
+    var latest = [0; 3]
+    for arrival in arrivals {
+      match arrival {
+        :next(client) => {
+          latest[client] += 1
+          expect send("client-{client}", "{latest[client]} undo") == "ok {latest[client]} 0:1:2\n"
+        }
+        :again(client, age) => if latest[client] > 0 {
+          id = latest[client] - age % latest[client]
+          expect send("client-{client}", "{id} undo")
+            == if id == latest[client] {
+              "ok {id} 0:1:2\n"
+            } else {
+              "error {id} stale {latest[client]}\n"
+            }
+        }
+        :junk(client) => expect send("client-{client}", "undo") == ""
+      }
+    }
+
+    expect send("studio", "100 curve 0 1 2") == "ok 100 2 1:{24 - latest.sum()}\n"
+  })
+}
+
 test "when several clients reach for one slider at once, only one finger gets it" {
   with_server(() => {
     expect send("studio", "1 song 1 100") == "ok 1\n"
