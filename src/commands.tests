@@ -344,6 +344,46 @@ test "a group can be changed or dissolved, except while a ride is scripted" {
   expect studio.ask("ride 0 10 20 1") == "error not_a_master"
 }
 
+test "a group can be changed while other fingers are down" {
+  var studio = studio_with_group(["trim 0 0 50 1", "write 1 0 50 1", "play 10"])
+  expect studio.ask("group 0 1 2 3") == "ok"
+}
+
+type Strip = Int where 0 <= it < 6
+type Members = List<Strip> where it.size <= 5
+
+test "whatever groups have been made and dissolved, a ride moves the members that were last named" (
+  requests: List<(Strip, Members)>,
+) {
+  var studio = studio_after(["song 6 2"]), master_of: List<Int?> = List.filled(6, none)
+  for (master, members) in requests {
+    named = [master] + members
+    reply = studio.ask("group {named.map(fader => "{fader}").join(" ")}")
+    if named.any(fader => named.count(other => other == fader) > 1) {
+      expect reply == "error bad_arguments"
+    } else if named.any(fader => master_of[fader] is some(other) and other != master) {
+      expect reply == "error already_grouped"
+    } else {
+      expect reply == "ok"
+      for fader, edit its_master in master_of {
+        if its_master == master { its_master = none }
+        if named.any(other => other == fader) and not members.is_empty() { its_master = master }
+      }
+    }
+  }
+
+  for master in 0..6 {
+    reply = studio.ask("ride {master} 0 1 1 1:5")
+    if master_of[master] == master {
+      studio.do(["play 2"])
+      moved = List.filled_by(6, fader => fader).filter(fader => master_of[fader] == master)
+      expect studio.ask("locate 0") == "ok {moved.map(fader => "{fader}:1:2").join(" ")}"
+    } else {
+      expect reply == "error not_a_master"
+    }
+  }
+}
+
 // ## Any request
 
 type Word = number(u8) | pair(u8, Int) | junk(List<u8>)

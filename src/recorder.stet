@@ -119,7 +119,7 @@ pub fn Recorder.play(edit self, until: Frame) {
   claim if succeeds {
     @position == until and @has_played_on_from(old self)
   } else {
-    @mix == old @mix or @mix == @earlier
+    @position == old @position and (@mix == old @mix or @mix == @earlier)
   }
 
   claim if old @position <= until <= @mix.length { succeeds or fails :too_far }
@@ -133,6 +133,7 @@ pub fn Recorder.play(edit self, until: Frame) {
 // Returns what the pass revised.
 pub fn Recorder.stop(edit self) -> List<Stretch> {
   claim succeeds or fails :too_far
+  claim @position == old @position and @fingers.is_empty()
   claim if succeeds { @mix.differs_only_in(result, old @earlier) }
   claim if succeeds {
     is_recorded(lifted(old @fingers, old @position), old @position, @mix.length, @mix, old @earlier)
@@ -198,6 +199,14 @@ pub fn Recorder.undo(edit self) -> List<Stretch> {
 // Ends the pass and jumps to a frame. Fingers that haven't landed, and are still ahead, are kept.
 pub fn Recorder.locate(edit self, frame: Frame) -> List<Stretch> {
   claim if frame <= @mix.length { succeeds or fails :too_far }
+  claim if succeeds {
+    @position == frame
+      and @fingers
+        == (old @fingers).filter(finger => finger.from >= old @position and finger.from >= frame)
+  } else {
+    @position == old @position
+  }
+
   claim if succeeds { @mix.differs_only_in(result, old @earlier) }
   claim if succeeds {
     is_recorded(lifted(old @fingers, old @position), old @position, @mix.length, @mix, old @earlier)
