@@ -39,7 +39,7 @@ pub type Recorder {
 
   // An open pass has changed only the passages and blends, and only as far as it has played.
   claim is_same_outside(@fingers, @position, @mix, @earlier)
-  claim is_same_from(@position, @mix, @earlier)
+  claim is_same_between(@position, @mix.length, @mix, @earlier)
 
   // A ride moves the faders that `group` named, and no others, and they keep their balance.
   claim every finger in @fingers {
@@ -49,6 +49,11 @@ pub type Recorder {
   }
   claim keeps_balance(@groups, @fingers, @position, @mix, @earlier)
   claim every method except [group] { identical(@groups, old @groups) }
+
+  // No other method can edit the mix, move the song or lose a finger.
+  claim every method except [load, play, advance, stop, locate, undo] { @mix == old @mix }
+  claim every method except [play, advance, stop, locate] { @position == old @position }
+  claim every method except [script, play, advance, stop, locate] { @fingers == old @fingers }
 
   // Only a load, an undo or the end of a pass changes what can be gone back to.
   claim every method except [load, stop, locate, undo] { @has_same_past_as(old self) }
@@ -137,6 +142,7 @@ pub fn Recorder.stop(edit self) -> List<Stretch> {
   claim if succeeds { @mix.differs_only_in(result, old @earlier) }
   claim if succeeds {
     is_recorded(lifted(old @fingers, old @position), old @position, @mix.length, @mix, old @earlier)
+      and is_same_between(0, old @position, @mix, old @mix)
   }
 
   claim if succeeds {
@@ -210,6 +216,7 @@ pub fn Recorder.locate(edit self, frame: Frame) -> List<Stretch> {
   claim if succeeds { @mix.differs_only_in(result, old @earlier) }
   claim if succeeds {
     is_recorded(lifted(old @fingers, old @position), old @position, @mix.length, @mix, old @earlier)
+      and is_same_between(0, old @position, @mix, old @mix)
   }
 
   claim if succeeds {

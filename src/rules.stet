@@ -12,9 +12,9 @@ pub spec fn is_same_outside(fingers: [Finger], stop: Int, one: Mix, other: Mix) 
   }
 }
 
-pub spec fn is_same_from(start: Int, one: Mix, other: Mix) -> Bool {
+pub spec fn is_same_between(from: Int, until: Int, one: Mix, other: Mix) -> Bool {
   every fader in 0..one.faders() {
-    every frame in start..one.length { one.at(fader, frame) == other.at(fader, frame) }
+    every frame in from..until { one.at(fader, frame) == other.at(fader, frame) }
   }
 }
 
@@ -81,9 +81,7 @@ pub spec fn is_recorded(
 // and the fingers' scripts are as they were.
 pub spec fn Recorder.has_played_on_from(self, before: Recorder) -> Bool {
   is_recorded(@fingers, before.position, @position, @mix, @earlier)
-    and every fader in 0..@mix.faders() {
-      every frame in 0..before.position { @mix.at(fader, frame) == before.mix.at(fader, frame) }
-    }
+    and is_same_between(0, before.position, @mix, before.mix)
     and @fingers.size == before.fingers.size
     and every index, finger in before.fingers {
       if before.position <= finger.from < @position {
