@@ -37,14 +37,10 @@ pub proof fn blend_has_no_jump(
   spec left = finger.until + blend - frame
   spec drift = next_under - under
   if left > 0 {
-    joins_are_straight(finger, under, frame)
-    joins_are_straight(finger, next_under, next)
-
     // A write holds its own level, so less of the drift under it gets through.
     spec through = if finger.gesture is :write { blend - left + 1 } else { blend }
     prove finger.full_change(next_under, next)
       == if finger.gesture is :write { change - drift } else { change }
-    prove -2 * blend < step * blend - (drift * through - change) < 2 * blend
     share_is_small(step, drift, through, change, blend)
   }
 }
@@ -53,7 +49,4 @@ proof fn share_is_small(step: Int, drift: Int, through: Int, change: Int, blend:
   require 1 <= through <= blend
   require -2 * blend < step * blend - (drift * through - change) < 2 * blend
   claim step.abs() <= drift.abs() + change.abs() / blend + 2
-
-  prove (drift * through).abs() <= drift.abs() * blend
-  prove (step.abs() - drift.abs() - 2) * blend < change.abs()
 }

@@ -26,6 +26,7 @@ pub proof fn finger_has_last_word(recorder: Recorder, index: Size, earlier: Int,
   claim layered(recorder.fingers, earlier, finger.fader, frame)
     == under + finger.full_change(under, frame)
 
+  // Any finger above it lands later, or is on another fader.
   prove every upper in index + 1..recorder.fingers.size {
     not recorder.fingers[upper].reaches(finger.fader, frame)
   } by {

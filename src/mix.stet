@@ -102,15 +102,7 @@ pub fn Mix.load(edit self, fader: Fader, page: Page) {
     for index, move in page.moves {
       invariant every done in 0..index { is_held(curve, page.moves[done], page.end_of_move(done)) }
 
-      spec before = curve
-      for frame in move.at..page.end_of_move(index) {
-        invariant curve.size == before.size
-        invariant every other in 0..frame {
-          curve[other] == if other < move.at { before[other] } else { move.level }
-        }
-
-        curve[frame] = Setting(move.level)
-      }
+      for frame in move.at..page.end_of_move(index) { curve[frame] = Setting(move.level) }
     }
   })
 }
@@ -140,6 +132,7 @@ pub fn Mix.page(self, fader: Fader, from: Frame, until: Frame, max_moves: Size) 
 
   var moves = List<Move>()
   for at in from..until {
+    // The moves so far describe the curve up to here.
     invariant describes(moves, at, @curves[fader].value)
     invariant if at == from { moves.is_empty() } else { moves.first()?.at == from }
 
