@@ -51,20 +51,33 @@ A finger lands when the song plays through FROM, and starts from the earlier pas
 A fader that a trim or a ride has pushed past an end stop remembers how far, and that's where a later finger starts from and fades back to. You only hear the part of each line that's within the end stops. So a write to 300 on a fader that's 600 below the stop is silent for two thirds of its way up, and of its blend. In return, a ride that brings the group back uncovers the rest of those lines, and no step. NOTES.md has the finer rules.
 
 ## What's proved
-- A slider's motor is off in every frame that a finger is on it.
-- Whatever the command, neither what's recorded nor any reply but that of `sliders` depends on where the sliders are, or on the motors' speed.
-- A whole pass, however it's played, changes nothing outside the scripted passages and their blends. If it ends early, a finger that's down changes only its shorter passage and the blend from there, and one that hasn't landed changes nothing.
-- A finger goes straight from each waypoint to the next, and its blend goes straight back to what's under it, each to within a level. Its blend has no step larger than an even share of the way back, plus 2 for rounding and any step in what's under it. All of that counts travel past the end stops.
-- Each frame that's played is the earlier pass with every finger that reaches it laid over it in turn. A finger starts from what those under it left, and a stop or a jump finishes every blend. Within the song, playing forward and stopping are refused only with `too_far`.
-- A finger goes over every one that had lifted when it landed, and the only one that goes under a finger which landed before it is a ride, on a member that's still held. So while a finger is down, its own fader moves exactly as its script says.
-- A ride moves its master and the members that `group` named, and no other fader. Any two of them end a pass as far apart as they began it, counting their travel past the end stops, except where a write or a trim edits one of the two. No fader is in two groups.
-- A pass that changes anything saves the mix from before it, and each undo restores the latest saved mix exactly, back through as many passes as NOTES.md promises. Only a load or a new song loses them sooner. Undo is refused only if there's none left, or a finger has landed.
-- A load that's accepted sets the levels that it lists, and changes nothing else. `curve` gives the mix's own levels for any stretch of the song. The stretches that `stop`, `locate` and `undo` report include every frame that changed. That they're no wider is only tested.
-- A new request is carried out once. A repeat gets the first reply, and neither it nor an older request is carried out, until 1,024 other senders have been heard from since its own last was. No command is run without that check. That the check is given the right sender and id is only tested.
-- A refused command leaves the desk as it was, unless the reason is `too_far`.
+The numbers are those of the rules in NOTES.md.
+
+1. **Motors yield.** A slider's motor is off in every frame that a finger is on it.
+2. **Lag isn't recorded.** Whatever the command, neither the mix nor any reply but that to `sliders` depends on where the sliders are, or on the motors' speed.
+3. **The rest stays as it was.** A whole pass changes nothing outside the scripted passages and their blends. If it ends early, a finger that's down changes only its shorter passage and the blend from there, and one that hasn't landed changes nothing.
+4. **Groups keep their balance.** A ride moves its master and the members that `group` named, and no other fader. Any two of them end a pass as far apart as they began it, counting travel past the end stops, except where a write or a trim edits one of the two. No fader is in two groups. That an opposite ride restores their levels exactly is only tested.
+5. **Joins are smooth.** All of this counts travel past the end stops, so it doesn't limit how short the part that's heard may be.
+   - Each frame that's played is the earlier pass with the fingers that reach it laid over it in turn, and a stop or a jump finishes their blends.
+   - A finger goes over every one that had lifted when it landed, and a finger on a member goes over every ride that lands before it lifts. Nothing goes over a finger on its own fader while it's down.
+   - A finger starts from what's under it, goes straight from each waypoint to the next, and blends straight back to what's under it, each to within a level.
+   - No step of a blend is larger than an even share of the way back, plus 2 for rounding and any step in what's under it. That's proved for each finger by itself. That the finished curve has no jump, under several fingers or after a later ride, is only tested.
+6. **Undo is exact.** A pass that changes anything saves the mix from before it, and each undo restores the latest saved mix, back through as many passes as NOTES.md promises. Only a load or a new song loses them sooner. Undo is refused only if there's none left, or a finger has landed.
+7. **Nothing is done twice.** A request with a new id is carried out once, and its repeat gets the same reply. Neither that nor an older id is carried out again while the sender is remembered, which is until 1,024 others have been heard from since it last was. No command is run without that check. That the check is given the right sender and id, and keeps its memory between datagrams, is only tested.
+
+These are proved too:
+- A load that's accepted sets the levels that it lists, and changes no other part of the mix. `curve` gives the mix's own levels, for any stretch of the song.
+- The stretches that `stop`, `locate` and `undo` report include every frame that changed. That they're no wider is only tested.
+- A refused command leaves the desk as it was, unless the reason is `too_far`. That's the only reason to refuse a stop, a jump within the song, or playing on within it.
 - No request makes the server panic.
 
-The rest is only tested, by examples and by random sessions against a plain model: and the wording of requests and replies. test/largest.stet runs the largest song over a real socket. At that size the server needs about 560 MB, and playing the whole hour in one request, under 4,096 rides of every fader, takes about 2 seconds.
+The proofs start from a command that has been parsed, and end before its reply is worded. So these are only tested, by examples and by random sessions against plain models:
+- parsing requests, wording replies, and that each command calls the right part of the desk
+- that a valid `load`, `group` or finger is accepted, and which reason a refusal gives
+- that `too_far` comes only when a setting is out of range
+- where a slider goes under a finger, and that its motor aims for the mix
+
+test/largest.stet runs the largest song over a real socket. At that size the server needs about 560 MB, and playing the whole hour in one request, under 4,096 rides of every fader, takes about 2 seconds.
 
 ## The code
-main, senders, protocol and commands in src/ handle the network. desk joins the physical side (slider) to the recording side (recorder, with mix, finger and groups), which can't see it.
+main, senders, protocol and commands in src/ handle the network. desk joins the physical side (slider) to the recording side (recorder, with mix, finger and groups), which can't see it. The recorder's claims use the terms in rules, and joins and layers have the proofs of rule 5.
