@@ -127,6 +127,14 @@ test "a stop or a jump lifts the finger, and finishes its blend" {
   expect studio.ask("curve 0 0 100") == "ok 100 0:500 11:510 12:520 13:510 14:500"
 }
 
+test "once a pass has ended, no slider is touched and no motor is on" {
+  var studio = studio_after(["song 2 100", "load 0 100 0:500", "load 1 100 0:1000"])
+  studio.do(["trim 0 10 90 4 12:+100", "play 15"])
+  expect studio.ask("sliders") == "ok 15 200:touched 150:driven"
+  studio.do([each("stop", "locate 15")])
+  expect studio.ask("sliders") == "ok 15 200:still 150:still"
+}
+
 test "a jump keeps the fingers that are still ahead, and a stop drops them" {
   var studio = studio_after(["trim 0 10 30 1 11:5", "trim 1 20 30 1 21:5", "locate 20", "play 40"])
   studio.do(["trim 2 40 60 1 41:5", "stop", "play 100", "stop"])
@@ -173,6 +181,7 @@ test "a pass that pushes a fader too far to keep track of is discarded" {
   for _ in 0..32 { studio.do(["trim 1 0 10 1 10:1023", "play 20", "locate 0"]) }
   studio.do(["trim 0 0 10 1 1:5", "trim 1 0 10 1 10:1023", "play 10"])
   expect studio.ask(each("play 20", "stop", "locate 0")) == "error too_far"
+  expect studio.ask("sliders").words().list()[2..].all(slider => slider.ends_with(":still"))
   expect studio.ask("curve 0 0 100") == "ok 100 0:0"
   studio.do(["play 100", "stop"])
   expect studio.ask("curve 0 0 100") == "ok 100 0:0"
