@@ -22,6 +22,9 @@ fn run(edit song: Desk?, command: Command) -> List<Text> fails Refusal {
   // No refusal changes anything, but for a pass that's discarded.
   claim succeeds or fails :too_far or identical(song, old song)
 
+  // The touch sensors are right in a new song, and every command leaves them right.
+  claim if (old song)?.senses_its_fingers() else true { song?.senses_its_fingers() else true }
+
   match command {
     :song(faders, length) => {
       song = Desk(faders, length)

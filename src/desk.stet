@@ -18,6 +18,16 @@ pub fn Desk.new(faders: FaderCount, length: SongLength) -> Desk {
 
 pub fn Desk.sliders(self) -> [Slider] { @bank[..@recorder.mix.faders()] }
 
+// Whether the sliders that read as touched are just those that a finger of the open pass had in the
+// latest frame.
+pub spec fn Desk.senses_its_fingers(self) -> Bool {
+  every fader in 0..@recorder.mix.faders() {
+    (@bank[fader].motion is :touched) == any finger in @recorder.fingers {
+      finger.fader == fader and finger.from < @recorder.position <= finger.until
+    }
+  }
+}
+
 // Plays each frame from the song position to just before `until`.
 pub fn Desk.play(edit self, until: Frame) {
   from = @recorder.position
