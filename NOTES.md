@@ -35,6 +35,7 @@
 - A finger moves as fast as its script says. Only its joins with the earlier pass are smoothed.
 - A blend is cut off by the end of the song.
 - Motors move only while the song plays. Sliders start at 0, and a jump or an undo leaves them be.
+- A slider's state is that of the latest frame played. When a pass ends, every slider is `still`.
 - `curve` shows a pass that's still open as far as it has played.
 - A write on a member overrides its master's ride, and a trim on a member adds to it. A ride that
   lands once that write has lifted moves the member in full, even during the write's blend.

@@ -68,6 +68,7 @@ The numbers are those of the rules in NOTES.md.
 These are proved too:
 - A load that's accepted sets the levels that it lists, and changes no other part of the mix. `curve` gives the mix's own levels, for any stretch of the song.
 - The stretches that `stop`, `locate` and `undo` report include every frame that changed. That they're no wider is only tested.
+- After any command, a slider reads as `touched` just when a finger of the open pass had it in the latest frame. That the motors are off once a pass ends is only tested.
 - A refused command leaves the desk as it was, unless the reason is `too_far`. That's the only reason to refuse a stop, a jump within the song, or playing on within it.
 - No request makes the server panic.
 

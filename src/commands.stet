@@ -42,8 +42,8 @@ fn run(edit song: Desk?, command: Command) -> List<Text> fails Refusal {
       opened(edit song).play(until)
       []
     }
-    :locate(frame) => opened(edit song).recorder.locate(frame).map(describe)
-    :stop => opened(edit song).recorder.stop().map(describe)
+    :locate(frame) => opened(edit song).locate(frame).map(describe)
+    :stop => opened(edit song).stop().map(describe)
     :undo => opened(edit song).recorder.undo().map(describe)
     :group(master, members) => {
       opened(edit song).recorder.group(master, members)

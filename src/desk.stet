@@ -1,8 +1,10 @@
 // The mixing desk: a recorder, and the sliders that follow its mix. It has no clock of its own, and
 // time passes only when it's told that the song has moved on.
+import ./mix { Stretch }
 import ./recorder { Recorder }
+import ./refusal { Refusal }
 import ./slider { Slider }
-import ./units { FaderCount, Frame, SongLength, Speed, max_faders }
+import ./units { Fader, FaderCount, Frame, SongLength, Speed, max_faders }
 
 const usual_motor_speed = 10  // About a second from one end stop to the other.
 
@@ -21,21 +23,40 @@ pub fn Desk.sliders(self) -> [Slider] { @bank[..@recorder.mix.faders()] }
 // Whether the sliders that read as touched are just those that a finger of the open pass had in the
 // latest frame.
 pub spec fn Desk.senses_its_fingers(self) -> Bool {
-  every fader in 0..@recorder.mix.faders() {
-    (@bank[fader].motion is :touched) == any finger in @recorder.fingers {
-      finger.fader == fader and finger.from < @recorder.position <= finger.until
-    }
+  every fader in 0..@recorder.mix.faders() { @is_sensed(fader, @recorder.position) }
+}
+
+spec fn Desk.is_sensed(self, fader: Fader, position: Int) -> Bool {
+  (@bank[fader].motion is :touched) == any finger in @recorder.fingers {
+    finger.fader == fader and finger.from < position <= finger.until
   }
 }
 
 // Plays each frame from the song position to just before `until`.
 pub fn Desk.play(edit self, until: Frame) {
+  claim if (old self).senses_its_fingers() { @senses_its_fingers() }
+
   from = @recorder.position
-  @recorder.play(until)
+  @recorder.play(until) catch :too_far { @give_up_pass() }
 
   for fader in 0..@recorder.mix.faders() {
+    invariant if (old self).senses_its_fingers() {
+      every other in 0..@recorder.mix.faders() {
+        @is_sensed(other, if other < fader { until } else { from })
+      }
+    }
+
     fingers = @recorder.fingers.filter(finger => finger.fader == fader)
     for frame in from..until {
+      invariant if (old self).senses_its_fingers() {
+        every other in 0..@recorder.mix.faders() {
+          @is_sensed(
+            other,
+            if other < fader { until } else if other == fader { frame } else { from },
+          )
+        }
+      }
+
       @bank[fader].step(frame, fingers, @recorder.mix.level(fader, frame), @motor_speed)
 
       // In every frame, a slider that has any of the pass's fingers on it has its motor off.
@@ -50,6 +71,29 @@ pub fn Desk.play(edit self, until: Frame) {
       )
     }
   }
+}
+
+pub fn Desk.stop(edit self) -> List<Stretch> {
+  revised = @recorder.stop() catch :too_far { @give_up_pass() }
+  @come_to_rest()
+  revised
+}
+
+pub fn Desk.locate(edit self, frame: Frame) -> List<Stretch> {
+  revised = @recorder.locate(frame) catch :too_far { @give_up_pass() }
+  @come_to_rest()
+  revised
+}
+
+// However a pass ends, its fingers lift and the motors stop.
+fn Desk.come_to_rest(edit self) {
+  for edit slider in @bank { slider.come_to_rest() }
+}
+
+// The recorder has discarded the pass.
+fn Desk.give_up_pass(edit self) -> never {
+  @come_to_rest()
+  fail Refusal.too_far
 }
 
 // Makes a claim partway through a function.

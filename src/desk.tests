@@ -1,6 +1,7 @@
 // Random sessions, which are checked against a plain model and against the rules in NOTES.md.
 import ./finger { Finger, Gesture, Waypoint }
 import ./mix { Move, Page, Stretch }
+import ./slider { Motion }
 import ./units { Level, Offset }
 
 // The desk is small, so that fingers often meet. Fader 0 is the master of fader 1.
@@ -92,6 +93,7 @@ type Model {
   piles: List<List<Script>> = List.filled(faders, []),
   found: Map<(Int, Int), Int> = Map(),  // By a script's fader and first frame.
   sliders: List<Int> = List.filled(faders, 0),
+  motions: List<Motion> = List.filled(faders, :still),
   grabbed_at: List<Int> = List.filled(faders, 0),
 }
 
@@ -158,8 +160,10 @@ fn Model.move_sliders(edit self, frame: Int, speed: Int) {
       }
 
       @sliders[fader] = wanted.clamp(0, 1023)
+      @motions[fader] = :touched
     } else {
       target = @curves[fader][frame].clamp(0, 1023)
+      @motions[fader] = if @sliders[fader] == target { :still } else { :driven }
       @sliders[fader] = target.clamp(@sliders[fader] - speed, @sliders[fader] + speed)
     }
   }
@@ -173,6 +177,7 @@ fn Model.stop(edit self, position: Int) {
   for frame in position..length { @record(frame) }
   @piles = List.filled(faders, [])
   @scripts.clear()
+  @motions = List.filled(faders, :still)
 }
 
 fn stretches_between(one: [List<Int>], other: [List<Int>]) -> List<Stretch> {
@@ -191,13 +196,19 @@ fn stretches_between(one: [List<Int>], other: [List<Int>]) -> List<Stretch> {
 
 // ## The tests
 
+fn Desk.expect_same_as(self, model: Model) {
+  expect @curves() == model.curves
+  expect @sliders().map(slider => Int(slider.position)) == model.sliders
+  expect @sliders().map(slider => slider.motion) == model.motions
+}
+
 // Plays a session on a desk and on the model, and returns the desk's curves.
 fn play_on_both(session: Session, speed: Speed) -> List<List<Int>> {
   var desk = desk_for(session, speed)
   var model = Model { curves: desk.curves() }
   for pass in session.passes.first_items(6) {
     before = desk.curves()
-    _ = desk.recorder.locate(pass.start / 2)
+    _ = desk.locate(pass.start / 2)
     for leg in pass.legs {
       from = desk.recorder.position
       for touch in leg.touches {
@@ -213,13 +224,12 @@ fn play_on_both(session: Session, speed: Speed) -> List<List<Int>> {
         model.move_sliders(frame, speed)
       }
 
-      expect desk.curves() == model.curves
-      expect desk.sliders().map(slider => Int(slider.position)) == model.sliders
+      desk.expect_same_as(model)
     }
 
-    revised = desk.recorder.stop()
+    revised = desk.stop()
     model.stop(desk.recorder.position)
-    expect desk.curves() == model.curves
+    desk.expect_same_as(model)
     expect revised == stretches_between(before, model.curves)
     if model.curves != before { model.history.push(before) }
 
@@ -231,7 +241,7 @@ fn play_on_both(session: Session, speed: Speed) -> List<List<Int>> {
         expect desk.recorder.undo() fails :nothing_to_undo
       }
 
-      expect desk.curves() == model.curves
+      desk.expect_same_as(model)
     }
   }
 
@@ -299,7 +309,7 @@ test "a change to a steady level starts from that level, and returns to it in ev
   script = touch.script(0)
   expect desk.try_script(script)
   desk.play(stop_at)
-  _ = desk.recorder.stop()
+  _ = desk.stop()
 
   curve = desk.curves()[script.fader]
   lifted = min(script.until, stop_at)

@@ -128,6 +128,7 @@ pub fn Recorder.play(edit self, until: Frame) {
   }
 
   claim if old @position <= until <= @mix.length { succeeds or fails :too_far }
+  claim if fails :too_far { @fingers.is_empty() } else { succeeds or @fingers == old @fingers }
 
   if until < @position { fail Refusal.passed }
   if until > @mix.length { fail Refusal.past_end }
@@ -242,6 +243,7 @@ pub fn Recorder.locate(edit self, frame: Frame) -> List<Stretch> {
 fn Recorder.advance(edit self, until: Frame) {
   proved require @position <= until <= @mix.length
   claim succeeds or fails :too_far
+  claim succeeds or @fingers.is_empty()
   claim if succeeds { @position == until and @has_played_on_from(old self) }
   claim if succeeds { is_same_outside(old @fingers, until, @mix, old @earlier) }
   claim if succeeds {

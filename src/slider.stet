@@ -2,7 +2,8 @@
 import ./finger { Finger }
 import ./units { Frame, Level, Speed }
 
-// What had the slider in the latest frame. The motor is only powered if that's `driven`.
+// What had the slider in the latest frame of the open pass. The motor is only powered if that's
+// `driven`.
 pub type Motion = still | driven | touched
 
 pub type Slider {
@@ -34,6 +35,8 @@ pub fn Slider.step(edit self, frame: Frame, fingers: [Finger], target: Level, sp
     none => @drive(target, speed)
   }
 }
+
+pub fn Slider.come_to_rest(edit self) { @motion = :still }
 
 fn Slider.follow(edit self, finger: Finger, frame: Frame) {
   proved require finger.is_down(frame)
