@@ -53,7 +53,7 @@ A fader that a trim or a ride has pushed past an end stop remembers how far, and
 ## What's proved
 The numbers are those of the rules in NOTES.md.
 
-1. **Motors yield.** A slider's motor is off in every frame that a finger is on it.
+1. **Motors yield.** A slider's motor is off in every frame that a finger is on it. Where the slider goes then depends only on that finger's script and on where it found the slider, and not on the mix or the motor's speed.
 2. **Lag isn't recorded.** Whatever the command, neither the mix nor any reply but that to `sliders` depends on where the sliders are, or on the motors' speed.
 3. **The rest stays as it was.** A whole pass changes nothing outside the scripted passages and their blends. If it ends early, a finger that's down changes only its shorter passage and the blend from there, and one that hasn't landed changes nothing.
 4. **Groups keep their balance.** A ride moves its master and the members that `group` named, and no other fader. Any two of them end a pass as far apart as they began it, counting travel past the end stops, except where a write or a trim edits one of the two. No fader is in two groups. That an opposite ride restores their levels exactly is only tested.
@@ -76,7 +76,7 @@ The proofs start from a command that has been parsed, and end before its reply i
 - parsing requests, wording replies, and that each command calls the right part of the desk
 - that a valid `load`, `group` or finger is accepted, and which reason a refusal gives
 - that `too_far` comes only when a setting is out of range
-- where a slider goes under a finger, and that its motor aims for the mix
+- that a slider under a finger takes the right path for its script, and that a motor aims for the mix
 
 test/largest.stet runs the largest song over a real socket. At that size the server needs about 560 MB, and playing the whole hour in one request, under 4,096 rides of every fader, takes about 2 seconds.
 

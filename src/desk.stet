@@ -1,5 +1,6 @@
 // The mixing desk: a recorder, and the sliders that follow its mix. It has no clock of its own, and
 // time passes only when it's told that the song has moved on.
+import ./finger { Finger }
 import ./mix { Stretch }
 import ./recorder { Recorder }
 import ./refusal { Refusal }
@@ -23,53 +24,88 @@ pub fn Desk.sliders(self) -> [Slider] { @bank[..@recorder.mix.faders()] }
 // Whether the sliders that read as touched are just those that a finger of the open pass had in the
 // latest frame.
 pub spec fn Desk.senses_its_fingers(self) -> Bool {
-  every fader in 0..@recorder.mix.faders() { @is_sensed(fader, @recorder.position) }
+  every fader in 0..@recorder.mix.faders() {
+    senses(@bank[fader], fader, @recorder.fingers, @recorder.position)
+  }
 }
 
-spec fn Desk.is_sensed(self, fader: Fader, position: Int) -> Bool {
-  (@bank[fader].motion is :touched) == any finger in @recorder.fingers {
+spec fn senses(slider: Slider, fader: Fader, fingers: [Finger], position: Frame) -> Bool {
+  (slider.motion is :touched) == any finger in fingers {
     finger.fader == fader and finger.from < position <= finger.until
+  }
+}
+
+// Whether a finger that's down for all of `from..until` is the only thing that moved its slider.
+spec fn has_yielded(
+  slider: Slider,
+  before: Slider,
+  fader: Fader,
+  fingers: [Finger],
+  from: Frame,
+  until: Frame,
+) -> Bool {
+  every finger in fingers {
+    if finger.fader == fader and finger.from <= from < until <= finger.until {
+      slider.has_followed(finger, before, from, until - 1)
+    }
   }
 }
 
 // Plays each frame from the song position to just before `until`.
 pub fn Desk.play(edit self, until: Frame) {
   claim if (old self).senses_its_fingers() { @senses_its_fingers() }
+  claim if succeeds {
+    every fader in 0..@recorder.mix.faders() {
+      has_yielded(
+        @bank[fader],
+        (old @bank)[fader],
+        fader,
+        @recorder.fingers,
+        old @recorder.position,
+        until,
+      )
+    }
+  }
 
   from = @recorder.position
   @recorder.play(until) catch :too_far { @give_up_pass() }
 
   for fader in 0..@recorder.mix.faders() {
-    invariant if (old self).senses_its_fingers() {
-      every other in 0..@recorder.mix.faders() {
-        @is_sensed(other, if other < fader { until } else { from })
-      }
+    catch_up(edit @bank[fader], fader, @recorder, from, @motor_speed)
+  }
+}
+
+// Takes one slider through the frames that the recorder has played since `from`.
+fn catch_up(edit slider: Slider, fader: Fader, recorder: Recorder, from: Frame, speed: Speed) {
+  proved require fader < recorder.mix.faders() and from <= recorder.position
+  claim has_yielded(slider, old slider, fader, recorder.fingers, from, recorder.position)
+  claim if from < recorder.position {
+    senses(slider, fader, recorder.fingers, recorder.position)
+  } else {
+    slider == old slider
+  }
+
+  fingers = recorder.fingers.filter(finger => finger.fader == fader)
+  for frame in from..recorder.position {
+    invariant has_yielded(slider, old slider, fader, recorder.fingers, from, frame)
+    invariant if from < frame {
+      senses(slider, fader, recorder.fingers, frame)
+    } else {
+      slider == old slider
     }
 
-    fingers = @recorder.fingers.filter(finger => finger.fader == fader)
-    for frame in from..until {
-      invariant if (old self).senses_its_fingers() {
-        every other in 0..@recorder.mix.faders() {
-          @is_sensed(
-            other,
-            if other < fader { until } else if other == fader { frame } else { from },
-          )
-        }
-      }
+    slider.step(frame, fingers, recorder.mix.level(fader, frame), speed)
 
-      @bank[fader].step(frame, fingers, @recorder.mix.level(fader, frame), @motor_speed)
-
-      // In every frame, a slider that has any of the pass's fingers on it has its motor off.
-      holds(
-        proof_only(
-          every finger in @recorder.fingers {
-            if finger.fader == fader and finger.from <= frame < finger.until {
-              @bank[fader].motion is :touched
-            }
+    // In every frame, a slider that has any of the pass's fingers on it has its motor off.
+    holds(
+      proof_only(
+        every finger in recorder.fingers {
+          if finger.fader == fader and finger.from <= frame < finger.until {
+            slider.motion is :touched
           }
-        )
+        }
       )
-    }
+    )
   }
 }
 

@@ -14,15 +14,28 @@ pub type Slider {
 
 pub fn Slider.new() -> Slider { Slider {} }
 
+// Whether this slider is just where a finger has taken it, in the frames from `first` to `last`.
+// Nothing here depends on the mix or on the motor.
+pub spec fn Slider.has_followed(
+  self,
+  finger: Finger,
+  before: Slider,
+  first: Frame,
+  last: Frame,
+) -> Bool {
+  finger.from <= first <= last < finger.until
+    and @motion is :touched
+    and @grabbed_at == (if first == finger.from { before.position } else { before.grabbed_at })
+    and @position == finger.slider_position(@grabbed_at, last)
+}
+
 // Simulates one frame, in which the mix calls for the level `target`. `fingers` are those that
 // are scripted for this slider.
 pub fn Slider.step(edit self, frame: Frame, fingers: [Finger], target: Level, speed: Speed) {
   // The motor is off exactly when a finger is down, and then only the finger moves the slider.
   claim (@motion is :touched) == any finger in fingers { finger.from <= frame < finger.until }
   claim if @motion is :touched {
-    any finger in fingers {
-      finger.is_down(frame) and @position == finger.slider_position(@grabbed_at, frame)
-    }
+    any finger in fingers { @has_followed(finger, old self, frame, frame) }
   }
 
   // Otherwise the slider goes as far toward the target as the motor's speed allows.
