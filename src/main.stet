@@ -19,8 +19,10 @@ import ./senders { Senders }
 const host: Host = "127.0.0.1"
 const max_datagram_size = 65_536
 
-// No command is run unless Senders has found that its request is new.
+// No command is run unless Senders has found that its request is new. It counts its calls of
+// `carry_out_now`, so there must be no way around that either.
 claim before commands.reply_to(_, _) inside Senders.answer { not commands.reply_to called }
+claim before commands.reply_to(_, _) inside senders.carry_out_now { not commands.reply_to called }
 
 data Options is cli.Cli {
   port: net.Port,  // where to listen, on this machine
