@@ -78,7 +78,7 @@ The proofs start from a command that has been parsed, and end before its reply i
 - that `too_far` comes only when a setting is out of range
 - that a slider under a finger takes the right path for its script, and that a motor aims for the mix
 
-test/largest.stet runs the largest song over a real socket. At that size the server needs about 560 MB, and playing the whole hour in one request, under 4,096 rides of every fader, takes about 2 seconds.
+test/largest.stet runs the largest song over a real socket. At that size the server needs about 560 MB. Playing the whole hour in one request, under 4,096 rides of every fader, takes about 4 seconds, or 10 with a waypoint in every frame, and other requests wait for it. Playing one frame takes about 1 ms, or 10 under a thousand blends of every fader.
 
 ## The code
 main, senders, protocol and commands in src/ handle the network. desk joins the physical side (slider) to the recording side (recorder, with mix, finger and groups), which can't see it. The recorder's claims use the terms in rules, and joins and layers have the proofs of rule 5.

@@ -85,7 +85,10 @@ fn catch_up(edit slider: Slider, fader: Fader, recorder: Recorder, from: Frame, 
     slider == old slider
   }
 
-  fingers = recorder.fingers.filter(finger => finger.fader == fader)
+  // This copies their scripts, so it leaves out those that aren't down in these frames.
+  fingers = recorder.fingers.filter(
+    finger => finger.fader == fader and finger.from < recorder.position and from < finger.until
+  )
   for frame in from..recorder.position {
     invariant has_yielded(slider, old slider, fader, recorder.fingers, from, frame)
     invariant if from < frame {
