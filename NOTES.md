@@ -15,6 +15,10 @@
 - **Is a saved movement a step or a ramp?** Here it's a step: a level holds until the next move.
 - **Does the console keep time?** Here it doesn't. Time passes only as the software sends song
   positions, so the same messages always give the same curves.
+- **How is a restarted client told from a repeat?** Here only by its ids, so README.md has each
+  client start them from the clock. One that starts from 1 may be given an old client's port, and
+  its reply. Forgetting senders after a few seconds would make that rarer, but would run a late
+  repeat twice.
 - **Should a session outlive the server?** Here it doesn't. The studio's software keeps the files.
 
 ## Rules that must always hold

@@ -5,28 +5,31 @@ A UDP server that simulates a bank of motorized faders. Your software loads an o
     stet build
     tmp/main --port 9000
 
-It listens on 127.0.0.1 only, has no sign-in, and keeps one song in memory, which all clients share. Try this in another bash shell:
+It listens on 127.0.0.1 only, has no sign-in, and keeps one song in memory, which all clients share. Try this in another bash shell, where `ask` numbers each request and hides that number in the reply:
 
     exec 3<> /dev/udp/127.0.0.1/9000
-    ask() { echo "$((++id)) $*" >&3; dd bs=64k count=1 status=none <&3; }
+    id=$(date +%s)000000
+    ask() { echo "$((++id)) $*" >&3; dd bs=64k count=1 status=none <&3 | cut -d' ' -f1,3-; }
 
-    ask song 2 100              # ok 1
-    ask load 0 100 0:500        # ok 2
-    ask load 1 100 0:1000       # ok 3
-    ask group 0 1               # ok 4
-    ask ride 0 10 20 4 12:+100  # ok 5
-    ask play 15                 # ok 6
-    ask sliders                 # ok 7 15 200:touched 150:driven
-    ask play 100                # ok 8
-    ask stop                    # ok 9 0:11:24 1:11:24
-    ask curve 0 0 100           # ok 10 100 0:500 11:550 12:600 21:575 22:550 23:525 24:500
-    ask curve 1 0 100           # ok 11 100 0:1000 11:1023 24:1000
-    ask undo                    # ok 12 0:11:24 1:11:24
+    ask song 2 100              # ok
+    ask load 0 100 0:500        # ok
+    ask load 1 100 0:1000       # ok
+    ask group 0 1               # ok
+    ask ride 0 10 20 4 12:+100  # ok
+    ask play 15                 # ok
+    ask sliders                 # ok 15 200:touched 150:driven
+    ask play 100                # ok
+    ask stop                    # ok 0:11:24 1:11:24
+    ask curve 0 0 100           # ok 100 0:500 11:550 12:600 21:575 22:550 23:525 24:500
+    ask curve 1 0 100           # ok 100 0:1000 11:1023 24:1000
+    ask undo                    # ok 0:11:24 1:11:24
 
 ## The protocol
 A request is one datagram of text, `ID COMMAND ARGUMENTS`, with up to 8,192 bytes after the id. The reply is `ok ID …` or `error ID REASON`, and src/refusal.stet lists the reasons.
 
-Give each request a higher id than the last from your socket, and wait for its reply. If none comes, send the same datagram again: you'll get the first reply, and nothing is done twice. Any other use of an old id gets `error ID stale LATEST_ID`.
+Give each request a higher id than the last from your address and port, and wait for its reply. If none comes, send the same datagram again: you'll get the first reply, and nothing is done twice. Any other use of an old id gets `error ID stale LATEST_ID`.
+
+So start each socket's ids from the clock, in microseconds, and not from 1. A new socket may be given the port of an old one, and the server can't tell them apart. If both send `1 undo`, the second is told `ok` and nothing is undone.
 
 Time is counted in frames, nominally 100 a second. Faders are numbered from 0, and levels run from 0 to 1023 in equal steps of decibels. `FROM UNTIL` includes FROM, and not UNTIL.
 

@@ -46,6 +46,17 @@ test "a repeated request gets the same reply, and a late one is refused" {
   })
 }
 
+test "a client that takes over a port is heard, if its ids start from the clock" {
+  with_server(() => {
+    for started_at in [1_800_000_000_000_000, 1_800_000_001_000_000] {
+      for index, command in ["song 1 100", "trim 0 0 9 1"] {
+        id = started_at + index
+        expect send("studio", "{id} {command}") == "ok {id}\n"
+      }
+    }
+  })
+}
+
 test "a repeated undo takes back only one pass" {
   with_server(() => {
     pass = ["trim 0 0 9 1 1:5", "play 50", "locate 0"]
