@@ -220,6 +220,25 @@ test "a finger that lands during a blend starts from there, whichever was script
   expect studio.ask("curve 0 0 100") == "ok 100 0:0 11:400 21:300 22:200 31:100 32:0"
 }
 
+// ## End stops, for a fader that's in no group
+
+test "a trim that meets an end stop blends back from there" {
+  var studio = studio_after(["load 0 100 0:100", "trim 0 10 20 4 11:-1023", "play 100"])
+  expect studio.ask("curve 0 0 100") == "ok 100 0:100 11:0 21:25 22:50 23:75 24:100"
+}
+
+test "a write over a passage that was trimmed to silence is heard in full" {
+  var studio = studio_after(["load 0 100 0:100", "trim 0 0 100 1 1:-1023", "play 100", "locate 0"])
+  studio.do(["write 0 10 20 4 14:100", "play 100"])
+  expect studio.ask("curve 0 1 100") == "ok 100 1:0 11:25 12:50 13:75 14:100 21:75 22:50 23:25 24:0"
+}
+
+test "a fader that was trimmed to the top can be trimmed down from there" {
+  var studio = studio_after(["load 0 100 0:900", "trim 0 0 100 1 1:+500", "play 100", "locate 0"])
+  studio.do(["trim 0 10 20 1 11:-300", "play 100"])
+  expect studio.ask("curve 0 1 100") == "ok 100 1:1023 11:723 21:1023"
+}
+
 // ## Undo
 
 test "passes are undone one at a time, and each reply says what was revised" {
