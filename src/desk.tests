@@ -318,3 +318,55 @@ test "a change to a steady level starts from that level, and returns to it in ev
   for frame in lifted..length - 1 { expect (curve[frame + 1] - curve[frame]).abs() <= steepest }
   expect curve[length - 1] == level
 }
+
+// ## A fader that's in no group
+//
+// These look only at its levels, which are all that the studio hears or can save.
+
+const loner = 2
+
+fn Desk.heard(self) -> List<Level> {
+  List.filled_by(length, frame => @recorder.mix.level(loner, frame))
+}
+
+fn Touch.script_on_loner(self, position: Int) -> Script {
+  Touch { ..self, gesture: if @gesture is :write { :write } else { :trim }, fader: loner }.script(
+    position
+  )
+}
+
+test "saving a lone fader's curve and loading it again makes no difference to the next pass" (
+  moves: List<(Strip, Instant, Level)>,
+  passes: List<List<(Instant, Touch)>>,
+) {
+  var desk = desk_for(Session { moves, passes: [] }, 1)
+  for touches in passes.first_items(6) {
+    var restored = desk_for(Session { moves: [], passes: [] }, 1)
+    restored.recorder.load(loner, desk.recorder.mix.page(loner, 0, length, length))
+    for (start, touch) in touches {
+      script = touch.script_on_loner(start / 2)
+      expect desk.try_script(script) == restored.try_script(script)
+    }
+
+    desk.play(length)
+    restored.play(length)
+    expect desk.heard() == restored.heard()
+    _ = desk.locate(0)
+  }
+}
+
+test "a lone fader is heard to return to a steady level in even steps" (
+  level: Level,
+  touch: Touch,
+) {
+  var desk = desk_for(Session { moves: [(loner, 0, level)], passes: [] }, 1)
+  script = touch.script_on_loner(0)
+  expect desk.try_script(script)
+  desk.play(length)
+
+  heard = desk.heard()
+  steepest = (heard[script.until] - level).abs().ceil_div(script.blend)
+  for frame in script.until..length - 1 {
+    expect (heard[frame + 1] - heard[frame]).abs() <= steepest
+  }
+}
