@@ -3,15 +3,20 @@
 ## Open questions about the spec
 - **What's recorded when a finger lands on a slider that lags?** Here the recording follows the
   finger's script, and starts from the level of the mix, not from where the slider happens to be.
-  So a trim is recorded in full even if the slider under the finger meets its end stop.
+  So it's never the slider's meeting an end stop that limits a trim or a ride.
 - **Does a group keep its balance from one pass to the next?** Here it does, since the console
-  remembers how far past an end stop each fader was pushed. The price is that trimming a pinned
-  fader back isn't heard until that excess is used up.
-- **Where does a write start on a fader that's past an end stop?** Here it starts out there, and
-  blends back to there. So it's heard late and fades early, and the further out the fader is, the
-  steeper that sounds, up to a single step. Starting at the end stop would sound better at first,
-  but a ride that brought the group back would then uncover a jump as large as the excess. Only
-  giving up rule 3 or rule 4 would avoid both.
+  remembers how far past an end stop each of its faders was pushed. The price is that trimming a
+  pinned member back isn't heard until that excess is used up.
+- **Should a fader that's in no group remember that too?** Here it doesn't, so its joins are heard
+  in full. The price is that the moves which a trim flattens against a stop come back only by
+  `undo`, and not by an opposite trim.
+- **Where does a write start on a member that's past an end stop?** Here it starts out there, and
+  blends back to there. So it's heard late and fades early. One ride is enough: on a member that's
+  900 below the stop, a 10-frame fade up to 100 is heard as a single step, and so is a 10-frame
+  blend. Old moves that the stop was hiding are heard in the blend too. Starting at the end stop
+  would sound better at first, but a ride that brought the group back would then uncover a jump as
+  large as the excess. A third way is to give the part that's heard at least half of each line's
+  time, which makes neither part more than twice as steep as it could be.
 - **Is a saved movement a step or a ramp?** Here it's a step: a level holds until the next move.
 - **Does the console keep time?** Here it doesn't. Time passes only as the software sends song
   positions, so the same messages always give the same curves.
@@ -32,7 +37,8 @@
 7. A request that the network repeats is carried out only once.
 
 ## Other rules
-- A stop or a jump lifts any finger that's down, and its blend is finished from there.
+- A stop or a jump lifts any finger that's down, and its blend is finished from there. That's where
+  its script has it at the song position, which is one frame on from the last that was played.
 - `stop` drops the fingers that haven't landed. `locate` keeps those that are still ahead.
 - A finger can't be scripted behind the song position, or on a slider that another has then.
 - A finger may land during a blend, and starts from the blended level.
@@ -45,6 +51,8 @@
   lands once that write has lifted moves the member in full, even during the write's blend.
 - Only `ride` moves a group. A write, a trim or a load on a master changes the master alone.
 - A fader is in one group at most, and groups can't change while a ride is scripted.
+- A trim can pass an end stop only if its fader is in a group when it lands. A fader that leaves its
+  group keeps any excess that it has, and is trimmed no further out.
 - Level 0 isn't a mute: a ride upward raises a member that's at 0.
 - `curve` gives levels within the end stops, so loading it back forgets any excess beyond them.
   A revised stretch is reported even if only that excess changed.

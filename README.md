@@ -51,7 +51,7 @@ Time is counted in frames, nominally 100 a second. Faders are numbered from 0, a
 
 A finger lands when the song plays through FROM, and starts from the earlier pass's level. It moves in straight lines through its waypoints, which come after FROM and no later than UNTIL, and rests after the last. It lifts at UNTIL, and its change fades out over the next BLEND frames (1 to 1,000).
 
-A fader that a trim or a ride has pushed past an end stop remembers how far, and that's where a later finger starts from and fades back to. You only hear the part of each line that's within the end stops. So a write to 300 on a fader that's 600 below the stop is silent for two thirds of its way up, and of its blend. In return, a ride that brings the group back uncovers the rest of those lines, and no step. NOTES.md has the finer rules.
+A fader that's in no group goes no further than its end stops, so a trim that meets one blends back from there. But one in a group that a trim or a ride has pushed past a stop remembers how far, and that's where a later finger starts from and fades back to. You only hear the part of each line that's within the end stops. So a write to 300 on a member that's 600 below the stop is silent for two thirds of its way up, and of its blend. In return, a ride that brings the group back uncovers the rest of those lines, and no step. NOTES.md has the finer rules.
 
 ## What's proved
 The numbers are those of the rules in NOTES.md.
@@ -63,7 +63,7 @@ The numbers are those of the rules in NOTES.md.
 5. **Joins are smooth.** All of this counts travel past the end stops, so it doesn't limit how short the part that's heard may be.
    - Each frame that's played is the earlier pass with the fingers that reach it laid over it in turn, and a stop or a jump finishes their blends.
    - A finger goes over every one that had lifted when it landed, and a finger on a member goes over every ride that lands before it lifts. Nothing goes over a finger on its own fader while it's down.
-   - A finger starts from what's under it, goes straight from each waypoint to the next, and blends straight back to what's under it, each to within a level.
+   - A finger starts from what's under it, goes straight from each waypoint to the next, and blends straight back to what's under it, each to within a level. A trim on a fader that's in no group does so as far as the end stops let it.
    - No step of a blend is larger than an even share of the way back, plus 2 for rounding and any step in what's under it. That's proved for each finger by itself. That the finished curve has no jump, under several fingers or after a later ride, is only tested.
 6. **Undo is exact.** A pass that changes anything saves the mix from before it, and each undo restores the latest saved mix, back through as many passes as NOTES.md promises. Only a load or a new song loses them sooner. Undo is refused only if there's none left, or a finger has landed.
 7. **Nothing is done twice.** A request with a new id is carried out once, and its repeat gets the same reply. Neither that nor an older id is carried out again while the sender is remembered, which is until 1,024 others have been heard from since it last was. No command is run without that check. That the check is given the right sender and id, and keeps its memory between datagrams, is only tested.

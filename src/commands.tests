@@ -177,7 +177,7 @@ test "a pass has room for 4096 fingers" {
 }
 
 test "a pass that pushes a fader too far to keep track of is discarded" {
-  var studio = studio_after([])
+  var studio = studio_after(["group 1 2"])
   for _ in 0..32 { studio.do(["trim 1 0 10 1 10:1023", "play 20", "locate 0"]) }
   studio.do(["trim 0 0 10 1 1:5", "trim 1 0 10 1 10:1023", "play 10"])
   expect studio.ask(each("play 20", "stop", "locate 0")) == "error too_far"
@@ -315,6 +315,27 @@ test "a write on a pinned member glides from beyond the end stop, so a ride unco
     == "ok 21 0:0 11:90 12:180 13:270 14:360 15:450 16:540 17:630 18:720 19:810 20:900"
   expect studio.ask("curve 1 21 100")
     == "ok 100 21:900 31:810 32:720 33:630 34:540 35:450 36:360 37:270 38:180 39:90 40:0"
+}
+
+test "a member that's trimmed into an end stop and back keeps its place in the group" {
+  var studio = studio_with_group(["trim 1 10 40 7 23:+300", "play 100", "locate 0"])
+  studio.do(["trim 1 10 40 7 23:-300", "play 100"])
+  expect studio.ask("curve 1 0 100") == "ok 100 0:1000"
+}
+
+test "a trim goes past an end stop only if its fader is in a group when it lands" {
+  (before, after, level) = each(("group 0 1", "group 0", 1000), ("group 0", "group 0 1", 723))
+  var studio = studio_with_group([after, "trim 1 10 40 1 11:+300", before, "play 11", after])
+  studio.do(["play 100", "locate 0", "trim 1 10 40 1 11:-300", "play 100"])
+  expect studio.ask("curve 1 11 41") == "ok 41 11:{level}"
+}
+
+test "a fader that leaves its group past an end stop is trimmed back in, but no further out" {
+  var studio = studio_with_group(["ride 0 0 100 1 1:+100", "play 100", "locate 0", "group 0"])
+  studio.do(["trim 1 10 40 1 11:+300", "play 100"])
+  expect studio.ask("locate 0") == "ok"
+  studio.do(["trim 1 10 40 1 11:-100", "play 100"])
+  expect studio.ask("curve 1 1 100") == "ok 100 1:1023 11:1000 41:1023"
 }
 
 test "a member's motor follows its master, unless a finger holds the member" {

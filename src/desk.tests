@@ -4,8 +4,10 @@ import ./mix { Move, Page, Stretch }
 import ./slider { Motion }
 import ./units { Level, Offset }
 
-// The desk is small, so that fingers often meet. Fader 0 is the master of fader 1.
+// The desk is small, so that fingers often meet. Fader 0 is the master of fader 1, and fader 2 is
+// in no group.
 const faders = 3
+const loner = 2
 const length = 40
 
 type Strip = Int where 0 <= it < faders
@@ -139,6 +141,8 @@ fn Model.record(edit self, frame: Int) {
         if frame == script.from { @found[(fader, script.from)] = earlier }
         found = @found.get((fader, script.from)) else panic("it has landed")
         change = script.value(found, frame) - earlier
+      } else if fader == loner {
+        change = (earlier + change).clamp(0, 1023) - earlier
       }
 
       share = (script.until + script.blend - frame).clamp(0, script.blend)
@@ -291,6 +295,8 @@ test "a finger starts from what the others left, and moves as fast as its script
         expect with_all[fader][frame]
           == if script.gesture is :write {
             script.value(without[fader][script.from], frame)
+          } else if fader == loner {
+            (without[fader][frame] + script.value(0, frame)).clamp(0, 1023)
           } else {
             without[fader][frame] + script.value(0, frame)
           }
@@ -322,8 +328,6 @@ test "a change to a steady level starts from that level, and returns to it in ev
 // ## A fader that's in no group
 //
 // These look only at its levels, which are all that the studio hears or can save.
-
-const loner = 2
 
 fn Desk.heard(self) -> List<Level> {
   List.filled_by(length, frame => @recorder.mix.level(loner, frame))

@@ -2,7 +2,7 @@
 part joins
 
 import ./refusal { Refusal }
-import ./units { Blend, Fader, Frame, Level, Offset, Setting, level_of }
+import ./units { Blend, Fader, Frame, Level, Offset, Setting, level_of, top }
 
 pub type Gesture =
   | write  // Replaces the earlier pass. Its waypoints are levels.
@@ -26,6 +26,8 @@ pub type Finger {
   members: List<Fader> = [],  // The other faders that a ride moves.
   // What the mix had when it landed, which is where a write starts from.
   pub readonly found: Setting = 0,
+  // Whether its fader was in no group then. Only a group has a balance to keep past the end stops.
+  pub readonly is_alone: Bool = false,
 }
   claim @from < @until
   claim @gesture is :ride or @members.is_empty()
@@ -95,7 +97,15 @@ pub spec fn Finger.reaches_by(self, stop: Int, fader: Int, frame: Int) -> Bool {
   @reaches(fader, frame) and @from < stop and frame < stop + @blend
 }
 
-pub fn Finger.land(edit self, found: Setting) { @found = found }
+pub fn Finger.land(edit self, found: Setting, is_alone: Bool) {
+  @found = found
+  @is_alone = is_alone
+}
+
+// Whether it adds its whole offset to each fader that it moves, whatever the end stops.
+pub spec fn Finger.adds_in_full(self) -> Bool {
+  @gesture is :ride or (@gesture is :trim and not @is_alone)
+}
 
 pub spec fn Finger.lifted_by(self, frame: Frame) -> Finger {
   if @from < frame < @until { Finger { ..self, until: frame } } else { self }
@@ -152,7 +162,8 @@ pub fn Finger.slider_position(self, grabbed_at: Level, frame: Frame) -> Level {
   }
 }
 
-// What a trim or a ride adds at a frame. It's the same for every fader that the finger moves.
+// What a ride or a trim adds at a frame, if no end stop holds it back. It's the same for every
+// fader that the finger moves.
 pub fn Finger.offset(self, frame: Frame) -> Int {
   proved require @from <= frame < @blend_end()
 
@@ -165,8 +176,11 @@ pub spec fn Finger.full_change(self, under: Int, frame: Frame) -> Int {
     0
   } else if @gesture is :write {
     @path_value(@found, frame) - under
-  } else {
+  } else if @adds_in_full() {
     @path_value(0, frame)
+  } else {
+    // A fader that has left a group may still be past an end stop. It goes no further out.
+    (under + @path_value(0, frame)).clamp(min(under, 0), max(under, 1023)) - under
   }
 }
 
@@ -197,6 +211,11 @@ pub fn Finger.recorded(self, earlier: Setting, frame: Frame) -> Int {
 
   match @gesture {
     :write => earlier + @faded(Int(@path_value(@found, frame)) - earlier, frame)
+    :trim if @is_alone => {
+      room_below = max(Int(earlier), 0)
+      room_above = max(top - Int(earlier), 0)
+      earlier + @faded(Int(@path_value(0, frame)).clamp(-room_below, room_above), frame)
+    }
     :trim | :ride => earlier + @offset(frame)
   }
 }

@@ -24,6 +24,12 @@ pub spec fn Groups.are_together(self, a: Fader, b: Fader) -> Bool {
 
 pub fn Groups.new() -> Groups { Groups {} }
 
+pub fn Groups.has(self, fader: Fader) -> Bool {
+  claim result == @are_together(fader, fader)
+
+  @by_master.any((master, members) => master == fader or members.has(fader))
+}
+
 pub fn Groups.members(self, master: Fader) -> List<Fader> {
   claim succeeds == @leads(master, master)
   claim if succeeds {

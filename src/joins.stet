@@ -37,16 +37,17 @@ pub proof fn blend_has_no_jump(
   spec left = finger.until + blend - frame
   spec drift = next_under - under
   if left > 0 {
-    // A write holds its own level, so less of the drift under it gets through.
-    spec through = if finger.gesture is :write { blend - left + 1 } else { blend }
-    prove finger.full_change(next_under, next)
-      == if finger.gesture is :write { change - drift } else { change }
-    share_is_small(step, drift, through, change, blend)
+    // A write holds its own level, as does a trim at an end stop, so less of the drift gets
+    // through.
+    spec held = change - finger.full_change(next_under, next)
+    prove 0 <= held <= drift or drift <= held <= 0
+    share_is_small(step, drift, held, left - 1, change, blend)
   }
 }
 
-proof fn share_is_small(step: Int, drift: Int, through: Int, change: Int, blend: Int) {
-  require 1 <= through <= blend
-  require -2 * blend < step * blend - (drift * through - change) < 2 * blend
+proof fn share_is_small(step: Int, drift: Int, held: Int, left: Int, change: Int, blend: Int) {
+  require 0 <= left < blend
+  require 0 <= held <= drift or drift <= held <= 0
+  require -2 * blend < step * blend - (drift * blend - held * left - change) < 2 * blend
   claim step.abs() <= drift.abs() + change.abs() / blend + 2
 }

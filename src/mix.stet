@@ -158,8 +158,9 @@ pub fn Mix.record(edit self, finger: Finger, from: Frame, until: Frame) {
     }
   }
 
-  // A trim or a ride adds the same to every fader that it moves, whatever the end stops.
-  claim if succeeds and finger.gesture is not :write {
+  // A ride, or a trim in a group, adds the same to every fader that it moves, whatever the end
+  // stops.
+  claim if succeeds and finger.adds_in_full() {
     every fader in 0..@faders() {
       every frame in from..until {
         if finger.reaches(fader, frame) {
@@ -197,7 +198,7 @@ fn record_on(edit curve: List<Setting>, finger: Finger, first: Frame, end: Frame
   claim succeeds or fails :too_far
   claim curve.size == old curve.size
   claim every frame in 0..curve.size { first <= frame < end or curve[frame] == (old curve)[frame] }
-  claim if succeeds and finger.gesture is not :write {
+  claim if succeeds and finger.adds_in_full() {
     every frame in first..end { curve[frame] == (old curve)[frame] + finger.offset(frame) }
   }
 

@@ -162,6 +162,11 @@ pub fn Recorder.stop(edit self) -> List<Stretch> {
 
   @fingers.retain(finger => finger.from < @position)
   for edit finger in @fingers { finger.lift_by(@position) }
+  prove every finger in @fingers {
+    if finger.gesture is :ride {
+      every fader: Fader { finger.covers(fader) == @groups.leads(finger.fader, fader) }
+    }
+  }
 
   // The blends are finished now, though the song won't play through them.
   stopped_at = @position
@@ -253,18 +258,14 @@ fn Recorder.advance(edit self, until: Frame) {
   {
     for index, edit finger in @fingers {
       invariant keeps_balance(@groups, old @fingers, until, @mix, @earlier)
+      invariant every later in index..@fingers.size { @fingers[later] == (old @fingers)[later] }
       invariant is_recorded(@fingers[..index], @position, until, @mix, @earlier)
 
-      // A ride moves all of a group or none of it.
-      prove every a: Fader {
-        every b: Fader {
-          if finger.gesture is :ride and @groups.are_together(a, b) {
-            finger.covers(a) == finger.covers(b)
-          }
-        }
+      proof rides_move_whole_groups(@groups, finger)
+      if @position <= finger.from < until {
+        finger.land(@mix.setting(finger.fader, finger.from), not @groups.has(finger.fader))
       }
 
-      if @position <= finger.from < until { finger.land(@mix.setting(finger.fader, finger.from)) }
       @mix.record(finger, @position, until)
     }
   } catch refusal {
@@ -274,4 +275,19 @@ fn Recorder.advance(edit self, until: Frame) {
   }
 
   @position = until
+}
+
+// A ride moves all of a group or none of it.
+proof fn rides_move_whole_groups(groups: Groups, finger: Finger) {
+  require if finger.gesture is :ride {
+    every fader: Fader { finger.covers(fader) == groups.leads(finger.fader, fader) }
+  }
+
+  claim every a: Fader {
+    every b: Fader {
+      if finger.gesture is :ride and groups.are_together(a, b) {
+        finger.covers(a) == finger.covers(b)
+      }
+    }
+  }
 }

@@ -20,7 +20,7 @@ pub type Speed = Int where 1 <= it <= top
 // A distance along the travel, up or down.
 pub type Offset = Int where -top <= it <= top
 
-// Where a fader would be if it had no end stops. Curves hold these, and not Levels, so that a fader
+// Where a fader would be if it had no end stops. Curves hold these, and not Levels, so that a group
 // that's pushed past a stop comes back to the right place. There's room for 30 times the travel.
 pub type Setting = i16
 
