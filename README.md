@@ -65,6 +65,7 @@ The numbers are those of the rules in NOTES.md.
    - A finger goes over every one that had lifted when it landed, and a finger on a member goes over every ride that lands before it lifts. Nothing goes over a finger on its own fader while it's down.
    - A finger starts from what's under it, goes straight from each waypoint to the next, and blends straight back to what's under it, each to within a level. A trim on a fader that's in no group does so as far as the end stops let it.
    - No step of a blend is larger than an even share of the way back, plus 2 for rounding and any step in what's under it. That's proved for each finger by itself. That the finished curve has no jump, under several fingers or after a later ride, is only tested.
+   - No finger takes a fader that's in no group past an end stop, if what's under it is within them. That's proved for each finger by itself too. That saving such a fader's curve and loading it again makes no difference is only tested.
 6. **Undo is exact.** A pass that changes anything saves the mix from before it, and each undo restores the latest saved mix, back through as many passes as NOTES.md promises. Only a load or a new song loses them sooner. Undo is refused only if there's none left, or a finger has landed.
 7. **Nothing is done twice.** A request with a new id is carried out once, and its repeat gets the same reply. Neither that nor an older id is carried out again while the sender is remembered, which is until 1,024 others have been heard from since it last was. No command is run without that check. That the check is given the right sender and id, and keeps its memory between datagrams, is only tested.
 

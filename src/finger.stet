@@ -32,6 +32,7 @@ pub type Finger {
   claim @from < @until
   claim @gesture is :ride or @members.is_empty()
   claim every point in @path { @from < point.at }
+  claim @gesture is not :write or every point in @path { point.value >= 0 }
   claim every later in 0..@path.size {
     every earlier in 0..later { @path[earlier].at < @path[later].at }
   }

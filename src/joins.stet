@@ -18,6 +18,13 @@ pub proof fn joins_are_straight(finger: Finger, under: Int, frame: Frame) {
   }
 }
 
+// A finger on a fader that's in no group never takes it past an end stop, so all of its lines are
+// heard.
+pub proof fn loner_hides_nothing(finger: Finger, under: Level, frame: Frame) {
+  require finger.is_alone and finger.gesture is not :ride and 0 <= finger.found <= 1023
+  claim 0 <= finger.over(under, frame) <= 1023
+}
+
 // From the lift on, a fader moves in one frame by no more than what's under it does, plus an even
 // share of the way back, plus rounding.
 pub proof fn blend_has_no_jump(

@@ -78,7 +78,7 @@ pub spec fn is_recorded(
 }
 
 // Whether the frames that have been played since `before` are recorded, and the ones before them
-// and the fingers' scripts are as they were.
+// and the fingers' scripts are as they were. Each finger that landed knows if it's in a group.
 pub spec fn Recorder.has_played_on_from(self, before: Recorder) -> Bool {
   is_recorded(@fingers, before.position, @position, @mix, @earlier)
     and is_same_between(0, before.position, @mix, before.mix)
@@ -86,6 +86,7 @@ pub spec fn Recorder.has_played_on_from(self, before: Recorder) -> Bool {
     and every index, finger in before.fingers {
       if before.position <= finger.from < @position {
         @fingers[index].has_script_of(finger)
+          and @fingers[index].is_alone != @groups.are_together(finger.fader, finger.fader)
       } else {
         @fingers[index] == finger
       }
