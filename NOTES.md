@@ -16,7 +16,7 @@
   blend. Old moves that the stop was hiding are heard in the blend too. Starting at the end stop
   would sound better at first, but a ride that brought the group back would then uncover a jump as
   large as the excess. A third way is to give the part that's heard at least half of each line's
-  time, which makes neither part more than twice as steep as it could be.
+  time. It would then be at most twice as steep as scripted, and the hidden part twice as now.
 - **Is a saved movement a step or a ramp?** Here it's a step: a level holds until the next move.
 - **Does the console keep time?** Here it doesn't. Time passes only as the software sends song
   positions, so the same messages always give the same curves.

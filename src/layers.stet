@@ -30,6 +30,7 @@ pub proof fn finger_has_last_word(recorder: Recorder, index: Size, earlier: Int,
   prove every upper in index + 1..recorder.fingers.size {
     not recorder.fingers[upper].reaches(finger.fader, frame)
   } by {
+    // If the two share a fader, this one would have had to lift first.
     later_fingers_go_over(recorder, index, upper, finger.fader)
   }
 
