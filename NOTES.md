@@ -58,7 +58,7 @@
   A revised stretch is reported even if only that excess changed.
 - A setting has to stay within -32,768 to 32,767. A pass that pushes one further is discarded whole,
   with `too_far`, along with the fingers that haven't landed. The song position stays where it was.
-  No other refusal changes anything.
+  That goes for a ride even where a write overrides it. No other refusal changes anything.
 - `load` and `undo` are refused from when a finger lands until its pass ends. A load empties the undo
   history, and a pass that changes nothing adds no step to it.
 - The latest 100 passes can be undone. Past 1,843,200 fader-frames a song keeps fewer, down to 4.
