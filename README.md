@@ -35,9 +35,11 @@ Time is counted in frames, nominally 100 a second. Faders are numbered from 0, a
 
 | Command | What it does |
 |-|-|
-| `song FADERS FRAMES` | Starts afresh, with up to 128 faders and 360,000 frames, all at level 0. |
+| `song FADERS FRAMES` | Starts afresh, with up to 128 faders and 360,000 frames, all open and at level 0. |
 | `load FADER UNTIL FRAME:LEVEL…` | Replaces a curve from its first move up to UNTIL. Each level holds until the next move. |
 | `curve FADER FROM UNTIL` | Replies `NEXT FRAME:LEVEL…`, which `load` accepts. That's 500 moves at most, so if NEXT is before UNTIL, ask again from there. |
+| `loadcuts FADER FROM UNTIL FROM:UNTIL…` | Cuts (mutes) the listed stretches, which may be none, and opens the rest of that range. They come in order, and may meet. |
+| `cuts FADER FROM UNTIL` | Replies `NEXT FROM:UNTIL…` with the cut stretches in order, clipped to that range, and joined where they meet. That's 500 at most, and NEXT is the start of the first one left out, or else UNTIL. `loadcuts FADER FROM` accepts the reply. |
 | `play UNTIL` | Plays forward from the song position, by one frame or by many. |
 | `stop` | Ends the pass, and replies `FADER:FROM:UNTIL…` with the stretches that it revised. |
 | `locate FRAME` | Ends the pass with the same reply, and jumps to a frame. |

@@ -4,8 +4,9 @@ import ./mix { Stretch }
 import ./protocol { Command, Request }
 import ./refusal { Refusal }
 
-// A page of this many moves is small enough to be sent back in a `load`.
+// A page of this many is small enough to be sent back in a `load` or a `loadcuts`.
 const moves_per_page = 500
+const cuts_per_page = 500
 
 // `song` is none until a client has opened one.
 pub fn reply_to(edit song: Desk?, request: Request) -> Text {
@@ -37,6 +38,14 @@ fn run(edit song: Desk?, command: Command) -> List<Text> fails Refusal {
     :curve(fader, from, until) => {
       page = opened(edit song).recorder.mix.page(fader, from, until, moves_per_page)
       ["{page.until}"] + page.moves.map(move => "{move.at}:{move.level}")
+    }
+    :load_cuts(fader, page) => {
+      opened(edit song).recorder.load_cuts(fader, page)
+      []
+    }
+    :cuts(fader, from, until) => {
+      page = opened(edit song).recorder.mix.cut_page(fader, from, until, cuts_per_page)
+      ["{page.until}"] + page.cuts.map(cut => "{cut.from}:{cut.until}")
     }
     :play(until) => {
       opened(edit song).play(until)

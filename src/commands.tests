@@ -433,6 +433,72 @@ test "whatever groups have been made and dissolved, a ride moves the members tha
   }
 }
 
+// ## Saving and loading cuts
+
+test "loaded cuts come back joined, and clipped to what was asked" {
+  var studio = studio_after(["loadcuts 0 0 10 0:5", "loadcuts 0 10 100 10:20 20:30 50:100"])
+  studio.do(["loadcuts 0 60 70", "load 0 100 0:400"])
+  expect studio.ask("cuts 0 0 100") == "ok 100 0:5 10:30 50:60 70:100"
+  expect studio.ask("cuts 0 25 55") == "ok 55 25:30 50:55"
+  expect studio.ask("cuts 1 0 100") == "ok 100"
+  expect studio.ask("curve 0 0 100") == "ok 100 0:400"
+}
+
+test "a new song is all open" {
+  var studio = studio_after(["loadcuts 0 0 100 0:100", "song 4 100"])
+  expect studio.ask("cuts 0 0 100") == "ok 100"
+}
+
+test "more than 500 cuts come in pages" {
+  cuts = List.filled_by(501, i => "{2 * i}:{2 * i + 1}")
+  var studio = studio_after(["song 1 2000", "loadcuts 0 0 2000 {cuts.join(" ")}"])
+  expect studio.ask("cuts 0 0 2000") == "ok 1000 {cuts[..500].join(" ")}"
+  expect studio.ask("cuts 0 1000 2000") == "ok 2000 1000:1001"
+  expect studio.ask("cuts 0 0 1000") == "ok 1000 {cuts[..500].join(" ")}"
+}
+
+test "the longest page of cuts can be loaded again, and its last cut is whole" {
+  page = List.filled_by(500, i => "{350_000 + 9 * i}:{350_005 + 9 * i}").join(" ")
+  var studio = studio_after(["song 128 360000", "loadcuts 127 350000 360000 {page} 359000:360000"])
+  expect studio.ask("cuts 127 350000 360000") == "ok 359000 {page}"
+  studio.do(["loadcuts 126 350000 359000 {page}"])
+  expect studio.ask("cuts 126 0 360000") == "ok 360000 {page}"
+}
+
+test "a bad request to save or load cuts is refused, and changes nothing" {
+  (command, reason) = each(
+    ("loadcuts 4 0 100", "no_such_fader"),
+    ("loadcuts 0 0 101", "past_end"),
+    ("loadcuts 0 20 20", "out_of_order"),
+    ("loadcuts 0 0 100 10:20 19:30", "out_of_order"),
+    ("loadcuts 0 0 100 30:40 10:20", "out_of_order"),
+    ("loadcuts 0 0 100 10:10", "out_of_order"),
+    ("loadcuts 0 0 100 20:10", "out_of_order"),
+    ("loadcuts 0 10 50 5:20", "out_of_order"),
+    ("loadcuts 0 10 50 20:51", "out_of_order"),
+    ("loadcuts 0 0 100 20:101", "out_of_order"),
+    ("loadcuts 0 0 100 20:360001", "bad_arguments"),
+    ("loadcuts 0 0 100 20", "bad_arguments"),
+    ("loadcuts 0 0", "bad_arguments"),
+    ("cuts 4 0 100", "no_such_fader"),
+    ("cuts 0 0 101", "past_end"),
+    ("cuts 0 20 20", "out_of_order"),
+    ("cuts 0 0 100 5", "bad_arguments"),
+  )
+  var studio = studio_after(["loadcuts 0 0 100 40:60", "trim 0 10 20 1 11:50", "play 50", "stop"])
+  expect studio.ask(command) == "error {reason}"
+  expect studio.ask("cuts 0 0 100") == "ok 100 40:60"
+  expect studio.ask("undo") == "ok 0:11:21"
+}
+
+test "cuts can't be loaded during a pass, and an undo doesn't go back past them" {
+  var studio = studio_after(["trim 0 10 20 1 11:50", "play 50"])
+  expect studio.ask("loadcuts 1 0 100") == "error recording"
+  studio.do(["stop", "loadcuts 1 0 100 5:9"])
+  expect studio.ask("undo") == "error nothing_to_undo"
+  expect studio.ask("stop") == "ok"
+}
+
 // ## Any request
 
 type Word = number(u8) | pair(u8, Int) | junk(List<u8>)
@@ -440,8 +506,9 @@ type Word = number(u8) | pair(u8, Int) | junk(List<u8>)
 test "whatever is sent, the reply is a line that says ok or error" (
   requests: List<(u8, List<Word>)>,
 ) {
-  names =
-    "song load curve play locate stop undo group write trim ride motors sliders".words().list()
+  names = "song load curve play locate stop undo group write trim ride motors sliders".words()
+      .list()
+    + "loadcuts cuts".words().list()
   var studio = studio_with_group([])
   for (name, words) in requests {
     arguments = words.map(word => match word {

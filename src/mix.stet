@@ -1,5 +1,7 @@
-// A mix has a curve for each fader, and a curve has a setting for each frame of the song. Since no
-// frame depends on its neighbors, an edit can't disturb the frames around it.
+// A mix has a curve and a cut switch for each fader, and each has a value for every frame of the
+// song. Since no frame depends on its neighbors, an edit can't disturb the frames around it.
+part cuts
+
 import ./finger { Finger }
 import ./refusal { Refusal }
 import ./units { Fader, FaderCount, Frame, Level, Setting, SongLength, level_of, max_faders }
@@ -13,13 +15,23 @@ pub data Page { moves: List<Move>, until: Frame }
 // A stretch of one fader's curve.
 pub data Stretch { fader: Size, from: Size, until: Size }
 
-// A copy of a mix shares its curves, until one of them is edited.
-pub type Mix { pub readonly length: SongLength, curves: List<Frozen<List<Setting>>> }
+// A copy of a mix shares its curves and switches, until one of them is edited.
+pub type Mix {
+  pub readonly length: SongLength,
+  curves: List<Frozen<List<Setting>>>,
+  switches: List<Frozen<List<Bool>>>,  // True where the fader is cut.
+}
   claim 1 <= @curves.size <= max_faders
   claim every curve in @curves { curve.value.size == @length }
+  claim @switches.size == @curves.size
+    and every switch in @switches { switch.value.size == @length }
 
 pub fn Mix.new(faders: FaderCount, length: SongLength) -> Mix {
-  Mix { length, curves: List.filled(faders, Frozen.of(List.filled(length, Setting(0)))) }
+  Mix {
+    length,
+    curves: List.filled(faders, Frozen.of(List.filled(length, Setting(0)))),
+    switches: List.filled(faders, Frozen.of(List.filled(length, false))),
+  }
 }
 
 pub fn Mix.faders(self) -> Size { @curves.size }

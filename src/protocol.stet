@@ -1,6 +1,6 @@
 // Reads requests. README.md describes them.
 import ./finger { Finger, Gesture, Waypoint }
-import ./mix { Move, Page }
+import ./mix { Cut, CutPage, Move, Page }
 import ./refusal { Refusal }
 import ./units { Blend, Fader, FaderCount, Frame, Level, Offset, SongLength, Speed }
 
@@ -13,6 +13,8 @@ pub type Command =
   | song(faders: FaderCount, length: SongLength)
   | load(fader: Fader, page: Page)
   | curve(fader: Fader, from: Frame, until: Frame)
+  | load_cuts(fader: Fader, page: CutPage)
+  | cuts(fader: Fader, from: Frame, until: Frame)
   | play(until: Frame)
   | locate(Frame)
   | stop
@@ -43,6 +45,12 @@ pub fn parse_command(text: [u8]) -> Command fails Refusal {
     })
     ["curve", fader, from, until] =>
       :curve(parse_fader(fader), parse_frame(from), parse_frame(until))
+    ["loadcuts", fader, from, until, ..] => :load_cuts(parse_fader(fader), CutPage {
+      from: parse_frame(from),
+      until: parse_frame(until),
+      cuts: words[4..].map(parse_cut),
+    })
+    ["cuts", fader, from, until] => :cuts(parse_fader(fader), parse_frame(from), parse_frame(until))
     ["play", until] => :play(parse_frame(until))
     ["locate", frame] => :locate(parse_frame(frame))
     ["stop"] => :stop
@@ -59,7 +67,7 @@ pub fn parse_command(text: [u8]) -> Command fails Refusal {
 
 fn is_command(name: Str) -> Bool {
   name is "song" | "load" | "curve" | "play" | "locate" | "stop" | "undo" | "group" | "motors"
-    | "sliders"
+    | "sliders" | "loadcuts" | "cuts"
 }
 
 fn parse_number(word: Str) -> Int { word.to_int() else fail Refusal.bad_arguments }
@@ -77,6 +85,11 @@ fn parse_pair(word: Str) -> (Frame, Int) {
 fn parse_move(word: Str) -> Move {
   (at, level) = parse_pair(word)
   Move { at, level: Level.of(level) else fail Refusal.bad_arguments }
+}
+
+fn parse_cut(word: Str) -> Cut {
+  (from, until) = parse_pair(word)
+  Cut { from, until: Frame.of(until) else fail Refusal.bad_arguments }
 }
 
 fn parse_waypoint(word: Str) -> Waypoint {

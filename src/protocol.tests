@@ -13,6 +13,7 @@ test "each number in a request reaches its own place in the command" (
 ) {
   expect parse_command("song {faders} {length}") == :song(faders, length)
   expect parse_command("curve {fader} {first} {second}") == :curve(fader, first, second)
+  expect parse_command("cuts {fader} {first} {second}") == :cuts(fader, first, second)
   expect parse_command("play {first}") == :play(first)
   expect parse_command("locate {first}") == :locate(first)
   expect parse_command("motors {speed}") == :motors(speed)
@@ -26,6 +27,17 @@ test "a group has every member that was named" (master: Fader, members: Few<Fade
 test "a load has every move that was sent" (fader: Fader, until: Frame, moves: Few<Move>) {
   text = "load {fader} {until} {moves.map(move => "{move.at}:{move.level}").join(" ")}"
   expect parse_command(text) == :load(fader, Page { moves, until })
+}
+
+test "a loadcuts has every cut that was sent" (
+  fader: Fader,
+  from: Frame,
+  until: Frame,
+  cuts: Few<Cut>,
+) {
+  listed = cuts.map(cut => "{cut.from}:{cut.until}").join(" ")
+  expect parse_command("loadcuts {fader} {from} {until} {listed}")
+    == :load_cuts(fader, CutPage { from, until, cuts })
 }
 
 test "a finger has every waypoint that was sent" (

@@ -6,7 +6,7 @@ part layers, rules
 
 import ./finger { Finger }
 import ./groups { Groups }
-import ./mix { Mix, Page, Stretch }
+import ./mix { CutPage, Mix, Page, Stretch }
 import ./refusal { Refusal }
 import ./units { Fader, FaderCount, Frame, SongLength, max_faders, max_frames }
 
@@ -51,12 +51,14 @@ pub type Recorder {
   claim every method except [group] { identical(@groups, old @groups) }
 
   // No other method can edit the mix, move the song or lose a finger.
-  claim every method except [load, play, advance, stop, locate, undo] { @mix == old @mix }
+  claim every method except [load, load_cuts, play, advance, stop, locate, undo] {
+    @mix == old @mix
+  }
   claim every method except [play, advance, stop, locate] { @position == old @position }
   claim every method except [script, play, advance, stop, locate] { @fingers == old @fingers }
 
   // Only a load, an undo or the end of a pass changes what can be gone back to.
-  claim every method except [load, stop, locate, undo] { @has_same_past_as(old self) }
+  claim every method except [load, load_cuts, stop, locate, undo] { @has_same_past_as(old self) }
   claim @history.size <= promised_undos(@mix)
 
 pub fn Recorder.new(faders: FaderCount, length: SongLength) -> Recorder {
@@ -78,6 +80,13 @@ pub fn Recorder.load(edit self, fader: Fader, page: Page) {
 
   @check_no_finger_has_landed()
   @mix.load(fader, page)
+  @earlier = @mix
+  @history.clear()
+}
+
+pub fn Recorder.load_cuts(edit self, fader: Fader, page: CutPage) {
+  @check_no_finger_has_landed()
+  @mix.load_cuts(fader, page)
   @earlier = @mix
   @history.clear()
 }

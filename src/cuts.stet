@@ -1,0 +1,50 @@
+// The cut switches' half of a mix. In each frame of the song, a fader is either cut or open.
+part of mix
+
+// A fader is cut from the frame `from` to just before `until`.
+pub data Cut { from: Frame, until: Frame }
+
+// All the cuts that a fader has in `from..until`. It's open in the rest of that range.
+pub data CutPage { from: Frame, until: Frame, cuts: List<Cut> }
+
+pub fn Mix.is_cut(self, fader: Size, frame: Frame) -> Bool {
+  require fader < @faders() and frame < @length
+
+  @switches[fader].value[frame]
+}
+
+// Replaces a fader's cuts in the range that the page covers.
+pub fn Mix.load_cuts(edit self, fader: Fader, page: CutPage) {
+  @check_stretch(fader, page.from, page.until)
+  if not page.is_in_order() { fail Refusal.out_of_order }
+
+  @switches[fader].edit_value(is_cut => {
+    is_cut[page.from..page.until].fill(false)
+    for cut in page.cuts { is_cut[cut.from..cut.until].fill(true) }
+  })
+}
+
+fn CutPage.is_in_order(self) -> Bool {
+  @cuts.all(cut => @from <= cut.from < cut.until <= @until)
+    and every index in 1..@cuts.size { @cuts[index - 1].until <= @cuts[index].from }
+}
+
+// Returns a fader's cuts in `from..until`. If there are more than `max_cuts`, the page ends where
+// the first one that's left out begins.
+pub fn Mix.cut_page(self, fader: Fader, from: Frame, until: Frame, max_cuts: Size) -> CutPage {
+  @check_stretch(fader, from, until)
+
+  var cuts = List<Cut>()
+  for at in from..until {
+    if not @is_cut(fader, at) { continue }
+    if edit cuts.last() is some(last) and last.until == at {
+      last.until = at + 1
+    } else if cuts.size == max_cuts {
+      return CutPage { from, until: at, cuts }
+    } else {
+      cuts.push(Cut { from: at, until: at + 1 })
+    }
+  }
+
+  CutPage { from, until, cuts }
+}
