@@ -40,6 +40,7 @@ Time is counted in frames, nominally 100 a second. Faders are numbered from 0, a
 | `curve FADER FROM UNTIL` | Replies `NEXT FRAME:LEVEL…`, which `load` accepts. That's 500 moves at most, so if NEXT is before UNTIL, ask again from there. |
 | `loadcuts FADER FROM UNTIL FROM:UNTIL…` | Cuts (mutes) the listed stretches, which may be none, and opens the rest of that range. They come in order, and may meet. |
 | `cuts FADER FROM UNTIL` | Replies `NEXT FROM:UNTIL…` with the cut stretches in order, clipped to that range, and joined where they meet. That's 500 at most, and NEXT is the start of the first one left out, or else UNTIL. `loadcuts FADER FROM` accepts the reply. |
+| `heard FADER FROM UNTIL` | Replies as `curve` does, but with level 0 wherever the fader is cut. `curve` gives the moves under a cut. |
 | `play UNTIL` | Plays forward from the song position, by one frame or by many. |
 | `stop` | Ends the pass, and replies `FADER:FROM:UNTIL…` with the stretches that it revised. |
 | `locate FRAME` | Ends the pass with the same reply, and jumps to a frame. |

@@ -499,6 +499,34 @@ test "cuts can't be loaded during a pass, and an undo doesn't go back past them"
   expect studio.ask("stop") == "ok"
 }
 
+// ## What's heard
+
+test "a cut is heard as level 0, and the curve keeps the moves under it" {
+  var studio = studio_after(["load 0 100 0:500 15:600 40:0 60:7", "loadcuts 0 0 100 10:20 30:50"])
+  expect studio.ask("heard 0 0 100") == "ok 100 0:500 10:0 20:600 30:0 60:7"
+  expect studio.ask("heard 0 12 25") == "ok 25 12:0 20:600"
+  expect studio.ask("curve 0 0 100") == "ok 100 0:500 15:600 40:0 60:7"
+}
+
+test "what's heard comes in pages of 500 moves" {
+  cuts = List.filled_by(300, i => "{2 * i}:{2 * i + 1}")
+  moves = List.filled_by(600, i => "{i}:{i % 2 * 9}")
+  var studio = studio_after(["song 1 600", "load 0 600 0:9", "loadcuts 0 0 600 {cuts.join(" ")}"])
+  expect studio.ask("heard 0 0 600") == "ok 500 {moves[..500].join(" ")}"
+  expect studio.ask("heard 0 500 600") == "ok 600 {moves[500..].join(" ")}"
+}
+
+test "heard refuses what curve does" {
+  (arguments, reason) = each(
+    ("4 0 100", "no_such_fader"),
+    ("0 0 101", "past_end"),
+    ("0 20 20", "out_of_order"),
+    ("0 20", "bad_arguments"),
+  )
+  var studio = studio_after([])
+  expect studio.ask("{each("curve", "heard")} {arguments}") == "error {reason}"
+}
+
 // ## Any request
 
 type Word = number(u8) | pair(u8, Int) | junk(List<u8>)
@@ -508,7 +536,7 @@ test "whatever is sent, the reply is a line that says ok or error" (
 ) {
   names = "song load curve play locate stop undo group write trim ride motors sliders".words()
       .list()
-    + "loadcuts cuts".words().list()
+    + "loadcuts cuts heard".words().list()
   var studio = studio_with_group([])
   for (name, words) in requests {
     arguments = words.map(word => match word {

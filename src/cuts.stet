@@ -7,6 +7,12 @@ pub data Cut { from: Frame, until: Frame }
 // All the cuts that a fader has in `from..until`. It's open in the rest of that range.
 pub data CutPage { from: Frame, until: Frame, cuts: List<Cut> }
 
+pub spec fn Mix.cut_at(self, fader: Int, frame: Int) -> Bool {
+  0 <= fader < @switches.size
+    and 0 <= frame < @switches[fader].value.size
+    and @switches[fader].value[frame]
+}
+
 pub fn Mix.is_cut(self, fader: Size, frame: Frame) -> Bool {
   require fader < @faders() and frame < @length
 

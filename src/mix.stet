@@ -12,6 +12,9 @@ pub data Move { at: Frame, level: Level }
 // The moves that make up a curve, from the first one's frame to just before `until`.
 pub data Page { moves: List<Move>, until: Frame }
 
+// Whether a page shows the moves under a cut, or the silence that's heard there.
+pub type View = moves | heard
+
 // A stretch of one fader's curve.
 pub data Stretch { fader: Size, from: Size, until: Size }
 
@@ -60,9 +63,18 @@ pub fn Mix.level(self, fader: Size, frame: Frame) -> Level {
   level_of(@setting(fader, frame))
 }
 
-// Whether a fader is heard at each of a page's levels, from that move until the next.
-pub spec fn Mix.sounds_like(self, fader: Fader, page: Page) -> Bool {
-  fader < @curves.size and describes(page.moves, page.until, @curves[fader].value)
+// Whether a fader's curve has each of a page's levels, from that move until the next.
+pub spec fn Mix.sounds_like(self, fader: Fader, page: Page, view: View) -> Bool {
+  fader < @curves.size and describes(page.moves, page.until, @curve_in(view, fader))
+}
+
+spec fn Mix.curve_in(self, view: View, fader: Fader) -> [Setting] {
+  curve = @curves.get(fader) else return []
+  match view {
+    :moves => curve.value
+    :heard => range_list(0, @length)
+      .map(frame => if @cut_at(fader, frame) { Setting(0) } else { curve.value[frame] })
+  }
 }
 
 spec fn describes(moves: [Move], until: Int, curve: [Setting]) -> Bool {
@@ -78,7 +90,7 @@ spec fn is_held(curve: [Setting], move: Move, until: Int) -> Bool {
 
 // Whether a fader now sounds like a page, and all that the page doesn't cover is as it was.
 pub spec fn Mix.has_loaded(self, before: Mix, fader: Fader, page: Page) -> Bool {
-  @sounds_like(fader, page) and every other in 0..@faders() {
+  @sounds_like(fader, page, :moves) and every other in 0..@faders() {
     every frame in 0..@length {
       @at(other, frame) == before.at(other, frame)
         or (other == fader and frame < page.until and any move in page.moves { move.at <= frame })
@@ -132,10 +144,17 @@ fn Page.is_in_order(self) -> Bool {
 }
 
 // Returns a stretch of a fader's curve, or as much of it as `max_moves` moves can describe.
-pub fn Mix.page(self, fader: Fader, from: Frame, until: Frame, max_moves: Size) -> Page {
+pub fn Mix.page(
+  self,
+  fader: Fader,
+  from: Frame,
+  until: Frame,
+  max_moves: Size,
+  view: View = :moves,
+) -> Page {
   claim succeeds == (fader < @faders() and from < until <= @length)
   claim if succeeds and max_moves > 0 {
-    @sounds_like(fader, result)
+    @sounds_like(fader, result, view)
       and result.moves.first()?.at == from
       and (result.until == until or (result.until < until and result.moves.size == max_moves))
   }
@@ -145,10 +164,10 @@ pub fn Mix.page(self, fader: Fader, from: Frame, until: Frame, max_moves: Size) 
   var moves = List<Move>()
   for at in from..until {
     // The moves so far describe the curve up to here.
-    invariant describes(moves, at, @curves[fader].value)
+    invariant describes(moves, at, @curve_in(view, fader))
     invariant if at == from { moves.is_empty() } else { moves.first()?.at == from }
 
-    level = @level(fader, at)
+    level: Level = if view is :heard and @is_cut(fader, at) { 0 } else { @level(fader, at) }
     if moves.last()?.level == level { continue }
     if moves.size == max_moves { return Page { moves, until: at } }
     moves.push(Move { at, level })

@@ -13,6 +13,7 @@ pub type Command =
   | song(faders: FaderCount, length: SongLength)
   | load(fader: Fader, page: Page)
   | curve(fader: Fader, from: Frame, until: Frame)
+  | heard(fader: Fader, from: Frame, until: Frame)
   | load_cuts(fader: Fader, page: CutPage)
   | cuts(fader: Fader, from: Frame, until: Frame)
   | play(until: Frame)
@@ -45,6 +46,8 @@ pub fn parse_command(text: [u8]) -> Command fails Refusal {
     })
     ["curve", fader, from, until] =>
       :curve(parse_fader(fader), parse_frame(from), parse_frame(until))
+    ["heard", fader, from, until] =>
+      :heard(parse_fader(fader), parse_frame(from), parse_frame(until))
     ["loadcuts", fader, from, until, ..] => :load_cuts(parse_fader(fader), CutPage {
       from: parse_frame(from),
       until: parse_frame(until),
@@ -67,7 +70,7 @@ pub fn parse_command(text: [u8]) -> Command fails Refusal {
 
 fn is_command(name: Str) -> Bool {
   name is "song" | "load" | "curve" | "play" | "locate" | "stop" | "undo" | "group" | "motors"
-    | "sliders" | "loadcuts" | "cuts"
+    | "sliders" | "loadcuts" | "cuts" | "heard"
 }
 
 fn parse_number(word: Str) -> Int { word.to_int() else fail Refusal.bad_arguments }

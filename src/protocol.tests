@@ -14,6 +14,7 @@ test "each number in a request reaches its own place in the command" (
   expect parse_command("song {faders} {length}") == :song(faders, length)
   expect parse_command("curve {fader} {first} {second}") == :curve(fader, first, second)
   expect parse_command("cuts {fader} {first} {second}") == :cuts(fader, first, second)
+  expect parse_command("heard {fader} {first} {second}") == :heard(fader, first, second)
   expect parse_command("play {first}") == :play(first)
   expect parse_command("locate {first}") == :locate(first)
   expect parse_command("motors {speed}") == :motors(speed)
