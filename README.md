@@ -42,17 +42,21 @@ Time is counted in frames, nominally 100 a second. Faders are numbered from 0, a
 | `cuts FADER FROM UNTIL` | Replies `NEXT FROM:UNTIL…` with the cut stretches in order, clipped to that range, and joined where they meet. That's 500 at most, and NEXT is the start of the first one left out, or else UNTIL. `loadcuts FADER FROM` accepts the reply. |
 | `heard FADER FROM UNTIL` | Replies as `curve` does, but with level 0 wherever the fader is cut. `curve` gives the moves under a cut. |
 | `play UNTIL` | Plays forward from the song position, by one frame or by many. |
-| `stop` | Ends the pass, and replies `FADER:FROM:UNTIL…` with the stretches that it revised. |
+| `stop` | Ends the pass, and replies `FADER:FROM:UNTIL…` with the stretch that it revised on each fader, in moves or in cuts. |
 | `locate FRAME` | Ends the pass with the same reply, and jumps to a frame. |
 | `undo` | Takes back the latest pass, with the same reply. |
 | `write FADER FROM UNTIL BLEND FRAME:LEVEL…` | Scripts a finger that overwrites a passage. |
 | `trim FADER FROM UNTIL BLEND FRAME:OFFSET…` | Scripts a finger that adds to the earlier moves. |
 | `ride MASTER FROM UNTIL BLEND FRAME:OFFSET…` | Scripts a finger that trims a master and all of its members. |
+| `cut FADER FROM UNTIL` | Scripts a press of the fader's cut switch, which cuts those frames. |
+| `uncut FADER FROM UNTIL` | Scripts a press that opens them. |
 | `group MASTER MEMBER…` | Sets a master's members. With none, it dissolves the group. |
 | `motors SPEED` | Sets how many levels a motor travels in a frame. That starts at 10. |
 | `sliders` | Replies with the song position, and then `LEVEL:STATE` for each physical slider. The state is `still`, `driven` or `touched`. |
 
 A finger lands when the song plays through FROM, and starts from the earlier pass's level. It moves in straight lines through its waypoints, which come after FROM and no later than UNTIL, and rests after the last. It lifts at UNTIL, and its change fades out over the next BLEND frames (1 to 1,000).
+
+A press lands as a finger does, and is recorded as far as the song plays. It switches at once, and leaves the slider and the moves under it alone.
 
 A fader that's in no group goes no further than its end stops, so a trim that meets one blends back from there. But one in a group that a trim or a ride has pushed past a stop remembers how far, and that's where a later finger starts from and fades back to. You only hear the part of each line that's within the end stops. So a write to 300 on a member that's 600 below the stop is silent for two thirds of its way up, and of its blend. In return, a ride that brings the group back uncovers the rest of those lines, and no step. NOTES.md has the finer rules.
 

@@ -62,6 +62,10 @@ fn run(edit song: Desk?, command: Command) -> List<Text> fails Refusal {
       opened(edit song).recorder.script(finger)
       []
     }
+    :press(press) => {
+      opened(edit song).recorder.script_press(press)
+      []
+    }
     :motors(speed) => {
       opened(edit song).motor_speed = speed
       []

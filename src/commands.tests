@@ -1,3 +1,5 @@
+import ./press { Action }
+
 type Studio { song: Desk? = none }
 
 // Returns the reply without its id, as in "ok 100 0:5" or "error no_song".
@@ -527,6 +529,126 @@ test "heard refuses what curve does" {
   expect studio.ask("{each("curve", "heard")} {arguments}") == "error {reason}"
 }
 
+// ## Pressing the switch
+
+test "a cough stays cut under a later ride, and each pass is undone in turn" {
+  var studio = studio_after(["song 2 100", "load 0 100 0:700", "load 1 100 0:650 25:600"])
+  studio.do(["group 0 1", "cut 1 20 30", "play 100"])
+  expect studio.ask("locate 0") == "ok 1:20:30"
+  studio.do(["ride 0 10 40 2 11:+150", "play 100"])
+  expect studio.ask("stop") == "ok 0:11:42 1:11:42"
+  expect studio.ask("curve 1 0 100") == "ok 100 0:650 11:800 25:750 41:675 42:600"
+  expect studio.ask("heard 1 0 100") == "ok 100 0:650 11:800 20:0 30:750 41:675 42:600"
+
+  expect studio.ask("undo") == "ok 0:11:42 1:11:42"
+  expect studio.ask("cuts 1 0 100") == "ok 100 20:30"
+  expect studio.ask("undo") == "ok 1:20:30"
+  expect studio.ask("cuts 1 0 100") == "ok 100"
+}
+
+test "a press ends with its pass, and the motor runs on under a cut" {
+  var studio = studio_after(["song 1 100", "load 0 100 0:500", "cut 0 10 50", "cut 0 60 70"])
+  studio.do(["play 20"])
+  expect studio.ask("sliders") == "ok 20 200:driven"
+  expect studio.ask("cuts 0 0 100") == "ok 100 10:20"
+  expect studio.ask("heard 0 0 100") == "ok 100 0:500 10:0 20:500"
+  for command in ["undo", "load 0 100 0:1", "loadcuts 0 0 100"] {
+    expect studio.ask(command) == "error recording"
+  }
+
+  expect studio.ask("locate 55") == "ok 0:10:20"
+  studio.do(["cut 0 80 90", "play 65"])
+  expect studio.ask("stop") == "ok 0:60:65"
+  studio.do(["play 100"])
+  expect studio.ask("cuts 0 0 100") == "ok 100 10:20 60:65"
+}
+
+test "a jump drops the presses that have landed or that it skips, and keeps the rest" {
+  var studio = studio_after(["cut 0 9 40", "cut 1 10 40", "cut 2 20 40", "play 10"])
+  (frame, revised) = each((0, "1:10:40 2:20:40"), (11, "2:20:40"), (20, "2:20:40"))
+  expect studio.ask("locate {frame}") == "ok 0:9:10"
+  studio.do(["play 100"])
+  expect studio.ask("stop") == "ok {revised}"
+}
+
+test "a press that hasn't landed waits through a load or an undo" {
+  var studio = studio_after(["cut 1 0 5", "play 5", "stop", "cut 0 10 20", "play 10"])
+  studio.do([each("undo", "load 0 100 0:1", "loadcuts 0 0 100"), "play 100"])
+  expect studio.ask("stop") == "ok 0:10:20"
+}
+
+test "a finger and a press share a fader, and its one revised stretch" {
+  var studio = studio_after(["song 1 100", "load 0 100 0:500", "cut 0 15 60"])
+  studio.do(["write 0 10 20 2 11:300"])
+  expect studio.ask("uncut 0 59 70") == "error already_touched"
+  studio.do(["cut 0 60 70", "play 100"])
+  expect studio.ask("stop") == "ok 0:11:70"
+  expect studio.ask("cuts 0 0 100") == "ok 100 15:70"
+  expect studio.ask("curve 0 0 100") == "ok 100 0:500 11:300 21:400 22:500"
+  expect studio.ask("heard 0 12 80") == "ok 80 12:300 15:0 70:500"
+}
+
+test "an uncut opens its frames, and an undo cuts them again" {
+  var studio = studio_after(["loadcuts 0 0 100 10:50", "uncut 0 0 20", "uncut 0 30 35", "play 100"])
+  expect studio.ask("stop") == "ok 0:10:35"
+  expect studio.ask("cuts 0 0 100") == "ok 100 20:30 35:50"
+  expect studio.ask("undo") == "ok 0:10:35"
+  expect studio.ask("cuts 0 0 100") == "ok 100 10:50"
+}
+
+test "presses that change nothing aren't a step to undo" {
+  var studio = studio_after(["song 1 100", "cut 0 0 5", "play 5"])
+  expect studio.ask("locate 0") == "ok 0:0:5"
+  studio.do(["loadcuts 0 10 100 10:20 20:30 50:100", "loadcuts 0 60 70", "load 0 100 0:400"])
+  expect studio.ask("cuts 0 0 100") == "ok 100 0:5 10:30 50:60 70:100"
+  expect studio.ask("cuts 0 25 55") == "ok 55 25:30 50:55"
+  studio.do(["cut 0 12 18", "uncut 0 30 50", "play 100"])
+  expect studio.ask("stop") == "ok"
+  expect studio.ask("undo") == "error nothing_to_undo"
+}
+
+test "a press is refused as a finger is" {
+  (arguments, reason) = each(
+    ("0 9 20", "passed"),
+    ("0 20 101", "past_end"),
+    ("4 20 30", "no_such_fader"),
+    ("0 20 20", "out_of_order"),
+    ("4 20 20", "out_of_order"),
+    ("0 20 30 5", "bad_arguments"),
+    ("0 20", "bad_arguments"),
+  )
+  var studio = studio_after(["play 10"])
+  expect studio.ask("{each(Action.all).name} {arguments}") == "error {reason}"
+  studio.do(["play 100"])
+  expect studio.ask("stop") == "ok"
+}
+
+test "presses count among a pass's 4096 fingers" {
+  var studio = studio_after(["song 1 5000"])
+  for at in 0..2048 { studio.do(["trim 0 {at} {at + 1} 1", "cut 0 {at} {at + 1}"]) }
+  expect studio.ask("trim 0 4096 4097 1") == "error too_many_fingers"
+  expect studio.ask("uncut 0 4096 4097") == "error too_many_fingers"
+}
+
+test "a pass that goes too far is discarded with its presses" {
+  var studio = studio_after(["group 1 2", "loadcuts 0 0 100 0:3"])
+  for _ in 0..32 { studio.do(["trim 1 0 10 1 10:1023", "play 20", "locate 0"]) }
+  studio.do(["uncut 0 0 5", "cut 0 5 30", "cut 0 60 70", "trim 1 0 10 1 10:1023", "play 10"])
+  expect studio.ask("cuts 0 0 100") == "ok 100 5:10"
+  expect studio.ask(each("play 20", "stop", "locate 0")) == "error too_far"
+  studio.do(["play 100"])
+  expect studio.ask("stop") == "ok"
+  expect studio.ask("cuts 0 0 100") == "ok 100 0:3"
+}
+
+test "the latest 100 passes can be undone, if they change only cuts" {
+  var studio = studio_after(["song 1 200"])
+  for at in 0..103 { studio.do(["cut 0 {at} {at + 1}", "play {at + 1}", "stop"]) }
+  for _ in 0..100 { studio.do(["undo"]) }
+  expect studio.ask("undo") == "error nothing_to_undo"
+  expect studio.ask("cuts 0 0 200") == "ok 200 0:3"
+}
+
 // ## Any request
 
 type Word = number(u8) | pair(u8, Int) | junk(List<u8>)
@@ -536,7 +658,7 @@ test "whatever is sent, the reply is a line that says ok or error" (
 ) {
   names = "song load curve play locate stop undo group write trim ride motors sliders".words()
       .list()
-    + "loadcuts cuts heard".words().list()
+    + "loadcuts cuts heard cut uncut".words().list()
   var studio = studio_with_group([])
   for (name, words) in requests {
     arguments = words.map(word => match word {

@@ -54,3 +54,14 @@ pub fn Mix.cut_page(self, fader: Fader, from: Frame, until: Frame, max_cuts: Siz
 
   CutPage { from, until, cuts }
 }
+
+// Records as much of a press as lies in `from..until`.
+pub fn Mix.record_press(edit self, press: Press, from: Frame, until: Frame) {
+  proved require until <= @length and press.fader < @faders()
+
+  first = max(from, press.from)
+  end = min(until, press.until)
+  if first >= end { return }
+
+  @switches[press.fader].edit_value(is_cut => is_cut[first..end].fill(press.action is :cut))
+}

@@ -3,6 +3,7 @@
 part cuts
 
 import ./finger { Finger }
+import ./press { Press }
 import ./refusal { Refusal }
 import ./units { Fader, FaderCount, Frame, Level, Setting, SongLength, level_of, max_faders }
 
@@ -15,7 +16,7 @@ pub data Page { moves: List<Move>, until: Frame }
 // Whether a page shows the moves under a cut, or the silence that's heard there.
 pub type View = moves | heard
 
-// A stretch of one fader's curve.
+// A stretch of the song, on one fader.
 pub data Stretch { fader: Size, from: Size, until: Size }
 
 // A copy of a mix shares its curves and switches, until one of them is edited.
@@ -101,9 +102,11 @@ pub spec fn Mix.has_loaded(self, before: Mix, fader: Fader, page: Page) -> Bool 
 pub spec fn Mix.differs_only_in(self, stretches: [Stretch], other: Mix) -> Bool {
   every fader in 0..@faders() {
     every frame in 0..@length {
-      @at(fader, frame) == other.at(fader, frame) or any stretch in stretches {
-        stretch.fader == fader and stretch.from <= frame < stretch.until
-      }
+      (@at(fader, frame) == other.at(fader, frame)
+          and @cut_at(fader, frame) == other.cut_at(fader, frame))
+        or any stretch in stretches {
+          stretch.fader == fader and stretch.from <= frame < stretch.until
+        }
     }
   }
 }
@@ -243,23 +246,33 @@ fn record_on(edit curve: List<Setting>, finger: Finger, first: Frame, end: Frame
 }
 
 // For each fader that differs from another version of this mix, returns the shortest stretch that
-// has all of the differences.
+// has all of the differences, in its moves and in its cuts.
 pub fn Mix.differences(self, other: Mix) -> List<Stretch> {
   proved require @has_shape_of(other)
   claim result.is_empty() == (self == other)
   claim @differs_only_in(result, other)
 
   var stretches = List<Stretch>()
-  for fader, curve in @curves {
-    ours = curve.value
-    theirs = other.curves[fader].value
-    if ours == theirs { continue }
-
-    var from = 0, until = ours.size
-    while from < until and ours[from] == theirs[from] { from += 1 }
-    while from < until and ours[until - 1] == theirs[until - 1] { until -= 1 }
-    stretches.push(Stretch { fader, from, until })
+  for fader in 0..@faders() {
+    moves = differing_frames(@curves[fader].value, other.curves[fader].value)
+    cuts = differing_frames(@switches[fader].value, other.switches[fader].value)
+    from = min(moves.0, cuts.0)
+    until = max(moves.1, cuts.1)
+    if from < until { stretches.push(Stretch { fader, from, until }) }
   }
 
   stretches
+}
+
+// Returns the first frame that differs, and the one after the last. If none does, that's the end
+// and then the start, which widen no other stretch.
+fn differing_frames<T: Equal>(ours: [T], theirs: [T]) -> (Size, Size) {
+  proved require ours.size == theirs.size
+
+  if ours == theirs { return (ours.size, 0) }
+
+  var from = 0, until = ours.size
+  while from < until and ours[from] == theirs[from] { from += 1 }
+  while from < until and ours[until - 1] == theirs[until - 1] { until -= 1 }
+  (from, until)
 }

@@ -1,6 +1,7 @@
 // Reads requests. README.md describes them.
 import ./finger { Finger, Gesture, Waypoint }
 import ./mix { Cut, CutPage, Move, Page }
+import ./press { Action, Press }
 import ./refusal { Refusal }
 import ./units { Blend, Fader, FaderCount, Frame, Level, Offset, SongLength, Speed }
 
@@ -22,6 +23,7 @@ pub type Command =
   | undo
   | group(master: Fader, members: List<Fader>)
   | finger(Finger)
+  | press(Press)
   | motors(Speed)
   | sliders
 
@@ -61,6 +63,7 @@ pub fn parse_command(text: [u8]) -> Command fails Refusal {
     ["group", master, ..] => :group(parse_fader(master), words[2..].map(parse_fader))
     [name, ..] if Gesture.from_name(name) is some(gesture) =>
       :finger(parse_finger(gesture, words[1..]))
+    [name, ..] if Action.from_name(name) is some(action) => :press(parse_press(action, words[1..]))
     ["motors", speed] => :motors(Speed.of(parse_number(speed)) else fail :bad_arguments)
     ["sliders"] => :sliders
     [name, ..] if is_command(name) => fail :bad_arguments
@@ -110,4 +113,9 @@ fn parse_finger(gesture: Gesture, words: [Str]) -> Finger {
     Blend.of(parse_number(blend)) else fail Refusal.bad_arguments,
     words[4..].map(parse_waypoint),
   )
+}
+
+fn parse_press(action: Action, words: [Str]) -> Press {
+  [fader, from, until] = words else fail Refusal.bad_arguments
+  Press(action, parse_fader(fader), parse_frame(from), parse_frame(until))
 }

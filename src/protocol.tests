@@ -60,6 +60,16 @@ test "a finger has every waypoint that was sent" (
     == :finger(Finger(gesture, fader, from, at + rest, blend, path))
 }
 
+test "a press has the frames that were sent" (
+  action: Action,
+  fader: Fader,
+  from: Gap,
+  frames: Gap,
+) {
+  expect parse_command("{action.name} {fader} {from} {from + frames}")
+    == :press(Press(action, fader, from, from + frames))
+}
+
 test "a command may have 8,192 bytes, and has to be text" {
   expect parse_command("stop".pad_end(8192)) == :stop
   expect parse_command("stop".pad_end(8193)) fails :too_large

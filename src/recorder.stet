@@ -1,5 +1,5 @@
-// Merges the fingers' moves into the mix as the song plays. It knows nothing of the sliders, so a
-// motor's lag can't get into a recording.
+// Merges the fingers' moves and the presses' cuts into the mix as the song plays. It knows nothing
+// of the sliders, so a motor's lag can't get into a recording.
 //
 // A pass is everything that's played until the song stops or jumps.
 part layers, rules
@@ -7,27 +7,32 @@ part layers, rules
 import ./finger { Finger }
 import ./groups { Groups }
 import ./mix { CutPage, Mix, Page, Stretch }
+import ./press { Press }
 import ./refusal { Refusal }
 import ./units { Fader, FaderCount, Frame, SongLength, max_faders, max_frames }
 
-const max_fingers = 4096  // In one pass.
+const max_fingers = 4096  // In one pass, counting presses.
 const max_undo_depth = 100
-const max_settings_kept_for_undo = 4 * max_faders * max_frames  // About 370 MB.
+const max_settings_kept_for_undo = 4 * max_faders * max_frames  // About 550 MB, with their cuts.
 
 pub type Recorder {
   pub readonly mix: Mix,
   pub readonly position: Frame = 0,         // The next frame to be played.
   pub readonly fingers: List<Finger> = [],  // Each records over those before it.
+  presses: List<Press> = [],
   groups: Groups = Groups(),
   earlier: Mix,             // The mix as it was before this pass.
   history: List<Mix> = [],  // The mix as it was before each of the latest passes, oldest first.
 }
   claim @position <= @mix.length
   claim every finger in @fingers { finger.fader < @mix.faders() and finger.from < @mix.length }
+  claim every press in @presses { press.fader < @mix.faders() }
   claim @earlier.has_shape_of(@mix) and every mix in @history { mix.has_shape_of(@mix) }
 
-  // Until a finger has landed, `earlier` is the mix itself.
-  claim @mix == @earlier or any finger in @fingers { finger.from < @position }
+  // Until a finger or a press has landed, `earlier` is the mix itself.
+  claim @mix == @earlier
+    or any finger in @fingers { finger.from < @position }
+    or any press in @presses { press.from < @position }
 
   // One slider has one finger at a time, and each finger is recorded in its proper place.
   claim every upper in 0..@fingers.size {
@@ -66,8 +71,13 @@ pub fn Recorder.new(faders: FaderCount, length: SongLength) -> Recorder {
   Recorder { mix, earlier: mix }
 }
 
-fn Recorder.check_no_finger_has_landed(self) {
+fn Recorder.check_nothing_has_landed(self) {
   if @fingers.any(finger => finger.from < @position) { fail Refusal.recording }
+  if @presses.any(press => press.from < @position) { fail Refusal.recording }
+}
+
+fn Recorder.check_pass_has_room(self) {
+  if @fingers.size + @presses.size >= max_fingers { fail Refusal.too_many_fingers }
 }
 
 // An undo never goes back past a load, since that would lose what was loaded.
@@ -78,14 +88,14 @@ pub fn Recorder.load(edit self, fader: Fader, page: Page) {
     @mix == old @mix and @has_same_past_as(old self)
   }
 
-  @check_no_finger_has_landed()
+  @check_nothing_has_landed()
   @mix.load(fader, page)
   @earlier = @mix
   @history.clear()
 }
 
 pub fn Recorder.load_cuts(edit self, fader: Fader, page: CutPage) {
-  @check_no_finger_has_landed()
+  @check_nothing_has_landed()
   @mix.load_cuts(fader, page)
   @earlier = @mix
   @history.clear()
@@ -116,7 +126,7 @@ pub fn Recorder.script(edit self, take finger: Finger) {
   @mix.check_stretch(finger.fader, finger.from, finger.until)
   if finger.from < @position { fail Refusal.passed }
   if @fingers.any(other => other.collides_with(finger)) { fail Refusal.already_touched }
-  if @fingers.size >= max_fingers { fail Refusal.too_many_fingers }
+  @check_pass_has_room()
   if finger.gesture is :ride { finger.lead(@groups.members(finger.fader)) }
   @fingers.insert(@fingers.partition_point(other => layer(other) <= layer(finger)), finger)
 }
@@ -126,6 +136,14 @@ pub fn Recorder.script(edit self, take finger: Finger) {
 // lands, and any other finger when it lifts, which comes first if they're in the same frame.
 fn layer(finger: Finger) -> Int {
   if finger.gesture is :ride { 2 * finger.from + 1 } else { 2 * finger.until }
+}
+
+pub fn Recorder.script_press(edit self, take press: Press) {
+  @mix.check_stretch(press.fader, press.from, press.until)
+  if press.from < @position { fail Refusal.passed }
+  if @presses.any(other => other.collides_with(press)) { fail Refusal.already_touched }
+  @check_pass_has_room()
+  @presses.push(press)
 }
 
 // Records each frame from the song position to just before `until`.
@@ -144,8 +162,8 @@ pub fn Recorder.play(edit self, until: Frame) {
   @advance(until)
 }
 
-// Ends the pass. Fingers that are down lift here, and those that haven't landed are dropped.
-// Returns what the pass revised.
+// Ends the pass. Fingers and presses that are down lift here, and those that haven't landed are
+// dropped. Returns what the pass revised.
 pub fn Recorder.stop(edit self) -> List<Stretch> {
   claim succeeds or fails :too_far
   claim @position == old @position and @fingers.is_empty()
@@ -169,6 +187,8 @@ pub fn Recorder.stop(edit self) -> List<Stretch> {
     @mix == @earlier and @has_same_past_as(old self)
   }
 
+  @presses.retain(press => press.from < @position)
+  for edit press in @presses { press.lift_by(@position) }
   @fingers.retain(finger => finger.from < @position)
   for edit finger in @fingers { finger.lift_by(@position) }
   prove every finger in @fingers {
@@ -182,6 +202,7 @@ pub fn Recorder.stop(edit self) -> List<Stretch> {
   @advance(@mix.length)
   @position = stopped_at
   @fingers.clear()
+  @presses.clear()
 
   revised = @mix.differences(@earlier)
   if not revised.is_empty() {
@@ -203,21 +224,24 @@ fn undo_depth(mix: Mix) -> Int {
 pub fn Recorder.undo(edit self) -> List<Stretch> {
   claim if succeeds { (old @mix).differs_only_in(result, @mix) }
   claim succeeds
-    == (old @history.size > 0 and (old @fingers).all(finger => finger.from >= @position))
+    == (old @history.size > 0
+      and (old @fingers).all(finger => finger.from >= @position)
+      and (old @presses).all(press => press.from >= @position))
   claim if succeeds {
     old @history == @history + [@mix] and @earlier == @mix
   } else {
     @mix == old @mix and @has_same_past_as(old self)
   }
 
-  @check_no_finger_has_landed()
+  @check_nothing_has_landed()
   @earlier = @history.pop() else fail Refusal.nothing_to_undo
   revised = @mix.differences(@earlier)
   @mix = @earlier
   revised
 }
 
-// Ends the pass and jumps to a frame. Fingers that haven't landed, and are still ahead, are kept.
+// Ends the pass and jumps to a frame. Fingers and presses that haven't landed, and are still ahead,
+// are kept.
 pub fn Recorder.locate(edit self, frame: Frame) -> List<Stretch> {
   claim if frame <= @mix.length { succeeds or fails :too_far }
   claim if succeeds {
@@ -245,9 +269,11 @@ pub fn Recorder.locate(edit self, frame: Frame) -> List<Stretch> {
   claim if succeeds { @has_kept_for_undo(old self) } else { @has_same_past_as(old self) }
 
   if frame > @mix.length { fail Refusal.past_end }
-  waiting = @fingers.filter(finger => finger.from >= max(@position, frame))
+  waiting_fingers = @fingers.filter(finger => finger.from >= max(@position, frame))
+  waiting_presses = @presses.filter(press => press.from >= max(@position, frame))
   revised = @stop()
-  @fingers = waiting
+  @fingers = waiting_fingers
+  @presses = waiting_presses
   @position = frame
   revised
 }
@@ -280,9 +306,11 @@ fn Recorder.advance(edit self, until: Frame) {
   } catch refusal {
     @mix = @earlier
     @fingers.clear()
+    @presses.clear()
     fail refusal
   }
 
+  for press in @presses { @mix.record_press(press, @position, until) }
   @position = until
 }
 
