@@ -50,6 +50,7 @@ Time is counted in frames, nominally 100 a second. Faders are numbered from 0, a
 | `ride MASTER FROM UNTIL BLEND FRAME:OFFSET…` | Scripts a finger that trims a master and all of its members. |
 | `cut FADER FROM UNTIL` | Scripts a press of the fader's cut switch, which cuts those frames. |
 | `uncut FADER FROM UNTIL` | Scripts a press that opens them. |
+| `cutgroup MASTER FROM UNTIL` | Scripts a press that cuts a master and all of its members. A fader's own press overrides it. |
 | `group MASTER MEMBER…` | Sets a master's members. With none, it dissolves the group. |
 | `motors SPEED` | Sets how many levels a motor travels in a frame. That starts at 10. |
 | `sliders` | Replies with the song position, and then `LEVEL:STATE` for each physical slider. The state is `still`, `driven` or `touched`. |

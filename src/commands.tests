@@ -649,6 +649,53 @@ test "the latest 100 passes can be undone, if they change only cuts" {
   expect studio.ask("cuts 0 0 200") == "ok 200 0:3"
 }
 
+// ## Cutting a group
+
+test "a group's cut is recorded on each fader, and stays when the group is dissolved" {
+  var studio = studio_after(["group 0 1 2", "uncut 1 10 30", "cutgroup 0 20 40", "cut 0 35 45"])
+  expect studio.ask("group 0") == "error riding"
+  expect studio.ask("cutgroup 1 50 60") == "error not_a_master"
+  expect studio.ask("cutgroup 0 39 50") == "error already_touched"
+  studio.do(["play 100"])
+  expect studio.ask("group 0") == "error riding"
+  expect studio.ask("stop") == "ok 0:20:45 1:30:40 2:20:40"
+  studio.do(["group 0"])
+  expect studio.ask("cuts 2 0 100") == "ok 100 20:40"
+}
+
+test "a fader's own press overrides its group's, whichever was scripted or landed first" {
+  fader = each(0, 1)
+  (from, cuts) = each((10, "30:40"), (20, "30:40"), (25, "20:25 30:40"))
+  own = "uncut {fader} {from} 30"
+  group = "cutgroup 0 20 40"
+  var studio = studio_with_group(each([own, group], [group, own], [group, "play {from}", own]))
+  studio.do(["play 100"])
+  expect studio.ask("cuts {fader} 0 100") == "ok 100 {cuts}"
+  expect studio.ask("cuts 2 0 100") == "ok 100 20:40"
+}
+
+test "a group's cut goes under a fader's own press that has already landed" {
+  var studio = studio_with_group(["uncut 1 10 30", "play 15", "cutgroup 0 15 40", "play 35"])
+  expect studio.ask("stop") == "ok 0:15:35 1:30:35 2:15:35"
+}
+
+test "a cut on a master changes only the master, and doesn't hold its group" {
+  var studio = studio_with_group(["cut 0 10 20", "play 15", "group 0 1 2 3", "play 100"])
+  expect studio.ask("stop") == "ok 0:10:20"
+}
+
+test "groups are cut at the same time as each other, and as a ride" {
+  var studio = studio_after(["group 0 1", "group 2 3", "cutgroup 0 10 20", "ride 0 10 20 1 11:5"])
+  studio.do(["cutgroup 2 15 30", "cutgroup 0 20 25", "play 100"])
+  expect studio.ask("stop") == "ok 0:10:25 1:10:25 2:15:30 3:15:30"
+}
+
+test "a group's cut that a jump keeps still holds the group" {
+  var studio = studio_with_group(["cutgroup 0 50 60", "locate 50"])
+  expect studio.ask("group 0 3") == "error riding"
+  studio.do(["locate 51", "group 0 3"])
+}
+
 // ## Any request
 
 type Word = number(u8) | pair(u8, Int) | junk(List<u8>)
@@ -658,7 +705,7 @@ test "whatever is sent, the reply is a line that says ok or error" (
 ) {
   names = "song load curve play locate stop undo group write trim ride motors sliders".words()
       .list()
-    + "loadcuts cuts heard cut uncut".words().list()
+    + "loadcuts cuts heard cut uncut cutgroup".words().list()
   var studio = studio_with_group([])
   for (name, words) in requests {
     arguments = words.map(word => match word {

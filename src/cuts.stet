@@ -57,11 +57,15 @@ pub fn Mix.cut_page(self, fader: Fader, from: Frame, until: Frame, max_cuts: Siz
 
 // Records as much of a press as lies in `from..until`.
 pub fn Mix.record_press(edit self, press: Press, from: Frame, until: Frame) {
-  proved require until <= @length and press.fader < @faders()
+  proved require until <= @length
 
   first = max(from, press.from)
   end = min(until, press.until)
   if first >= end { return }
 
-  @switches[press.fader].edit_value(is_cut => is_cut[first..end].fill(press.action is :cut))
+  for fader, edit switch in @switches {
+    if press.switches(fader) {
+      switch.edit_value(is_cut => is_cut[first..end].fill(press.action is not :uncut))
+    }
+  }
 }

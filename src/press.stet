@@ -2,7 +2,10 @@
 import ./refusal { Refusal }
 import ./units { Fader, Frame }
 
-pub type Action = cut | uncut
+pub type Action =
+  | cut
+  | uncut
+  | cutgroup  // Cuts a master, and each member of its group.
 
 // It lands at `from`, and holds the switch until just before `until`.
 pub type Press {
@@ -10,16 +13,32 @@ pub type Press {
   pub readonly fader: Fader,
   pub readonly from: Frame,
   pub readonly until: Frame,
+  members: List<Fader> = [],  // The other faders that a cutgroup cuts.
 }
   claim @from < @until
+  claim @action is :cutgroup or @members.is_empty()
 
 pub fn Press.new(action: Action, fader: Fader, from: Frame, until: Frame) -> Press {
   if from >= until { fail Refusal.out_of_order }
   Press { action, fader, from, until }
 }
 
+pub fn Press.lead(edit self, take members: List<Fader>) {
+  proved require @action is :cutgroup
+
+  @members = members
+}
+
+pub fn Press.switches(self, fader: Size) -> Bool {
+  fader == @fader or @members.any(member => member == fader)
+}
+
+// A master has two switches: its own, and its group's.
 pub fn Press.collides_with(self, other: Press) -> Bool {
-  @fader == other.fader and @from < other.until and other.from < @until
+  @fader == other.fader
+    and (@action is :cutgroup) == (other.action is :cutgroup)
+    and @from < other.until
+    and other.from < @until
 }
 
 // Ends the press early, unless it has ended by `frame`.

@@ -19,14 +19,13 @@ pub type Recorder {
   pub readonly mix: Mix,
   pub readonly position: Frame = 0,         // The next frame to be played.
   pub readonly fingers: List<Finger> = [],  // Each records over those before it.
-  presses: List<Press> = [],
+  presses: List<Press> = [],                // So does each of these.
   groups: Groups = Groups(),
   earlier: Mix,             // The mix as it was before this pass.
   history: List<Mix> = [],  // The mix as it was before each of the latest passes, oldest first.
 }
   claim @position <= @mix.length
   claim every finger in @fingers { finger.fader < @mix.faders() and finger.from < @mix.length }
-  claim every press in @presses { press.fader < @mix.faders() }
   claim @earlier.has_shape_of(@mix) and every mix in @history { mix.has_shape_of(@mix) }
 
   // Until a finger or a press has landed, `earlier` is the mix itself.
@@ -110,6 +109,7 @@ pub fn Recorder.group(edit self, master: Fader, members: [Fader]) {
 
   if ([master] + members).any(fader => fader >= @mix.faders()) { fail Refusal.no_such_fader }
   if @fingers.any(finger => finger.gesture is :ride) { fail Refusal.riding }
+  if @presses.any(press => press.action is :cutgroup) { fail Refusal.riding }
   @groups.assign(master, members)
 }
 
@@ -143,7 +143,14 @@ pub fn Recorder.script_press(edit self, take press: Press) {
   if press.from < @position { fail Refusal.passed }
   if @presses.any(other => other.collides_with(press)) { fail Refusal.already_touched }
   @check_pass_has_room()
-  @presses.push(press)
+
+  // A fader's own press overrides its group's, so the groups' are recorded first.
+  if press.action is :cutgroup {
+    press.lead(@groups.members(press.fader))
+    @presses.insert(0, press)
+  } else {
+    @presses.push(press)
+  }
 }
 
 // Records each frame from the song position to just before `until`.

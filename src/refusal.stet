@@ -15,4 +15,4 @@ pub type Refusal =
   | nothing_to_undo
   | not_a_master
   | already_grouped  // A fader is in another group.
-  | riding           // Groups can't change while a ride is scripted.
+  | riding           // Groups can't change while a ride or a cutgroup is scripted.
