@@ -1,6 +1,7 @@
 // Random sessions, which are checked against a plain model and against the rules in NOTES.md.
 import ./finger { Finger, Gesture, Waypoint }
 import ./mix { Move, Page, Stretch }
+import ./press { Action, Press }
 import ./slider { Motion }
 import ./units { Level, Offset }
 
@@ -26,8 +27,11 @@ data Touch {
   blend: Gap,
 }
 
-// Fingers are scripted before each stretch is played, and so also while others are down.
-data Leg { touches: List<Touch>, frames: Gap }
+data Tap { action: Action, fader: Strip, wait: Gap, held: (Gap, Gap) }
+
+// Fingers and presses are scripted before each stretch is played, and so also while others are
+// down.
+data Leg { touches: List<Touch>, taps: List<Tap>, frames: Gap }
 data Pass { start: Instant, legs: List<Leg>, undos: Undos }
 data Session { moves: List<(Strip, Instant, Level)>, passes: List<Pass> }
 
@@ -66,6 +70,17 @@ fn Desk.try_script(edit self, script: Script) -> Bool {
   true
 }
 
+fn Tap.press(self, position: Int) -> Press {
+  from = position + @wait - 1
+  Press(@action, if @action is :cutgroup { 0 } else { @fader }, from, from + @held.0 + @held.1 - 1)
+}
+
+// Returns false if the desk refused it.
+fn Desk.try_press(edit self, press: Press) -> Bool {
+  @recorder.script_press(press) catch _ { return false }
+  true
+}
+
 fn desk_for(session: Session, speed: Speed) -> Desk {
   var desk = Desk(faders, length)
   desk.motor_speed = speed
@@ -84,13 +99,25 @@ fn Desk.curves(self) -> List<List<Int>> {
   )
 }
 
+fn Desk.cuts(self) -> List<List<Bool>> {
+  List.filled_by(
+    faders,
+    fader => List.filled_by(length, frame => @recorder.mix.is_cut(fader, frame)),
+  )
+}
+
 // ## The model
+
+data Version { curves: List<List<Int>>, cuts: List<List<Bool>> }
 
 // It works a frame at a time, where the desk works a finger at a time. It never sorts the fingers,
 // as the desk does, but piles them up on each fader as they land.
 type Model {
   curves: List<List<Int>>,
-  history: List<List<List<Int>>> = [],
+  cuts: List<List<Bool>> = List.filled(faders, List.filled(length, false)),
+  history: List<Version> = [],
+  own_presses: List<Press> = [],
+  group_presses: List<Press> = [],
   scripts: List<Script> = [],
   piles: List<List<Script>> = List.filled(faders, []),
   found: Map<(Int, Int), Int> = Map(),  // By a script's fader and first frame.
@@ -98,6 +125,8 @@ type Model {
   motions: List<Motion> = List.filled(faders, :still),
   grabbed_at: List<Int> = List.filled(faders, 0),
 }
+
+fn Model.version(self) -> Version { Version { curves: @curves, cuts: @cuts } }
 
 fn Script.value(self, start: Int, frame: Int) -> Int {
   now = min(frame, @until)
@@ -119,6 +148,31 @@ fn Model.try_script(edit self, script: Script) -> Bool {
   if is_taken or script.until > length { return false }
   @scripts.push(script)
   true
+}
+
+fn Model.try_press(edit self, press: Press) -> Bool {
+  edit presses = if press.action is :cutgroup { @group_presses } else { @own_presses }
+  is_taken = presses.any(
+    other => other.fader == press.fader
+      and max(other.from, press.from) < min(other.until, press.until)
+  )
+  if is_taken or press.until > length { return false }
+  presses.push(press)
+  true
+}
+
+fn Model.switch(edit self, frame: Int) {
+  is_group_cut = @group_presses.any(press => press.from <= frame < press.until)
+  for fader in 0..faders {
+    own = @own_presses.first_where(
+      press => press.fader == fader and press.from <= frame < press.until
+    )
+    if own is some(press) {
+      @cuts[fader][frame] = press.action is :cut
+    } else if is_group_cut and fader != loner {
+      @cuts[fader][frame] = true
+    }
+  }
 }
 
 // A finger starts from all that's there already, but a ride slips under a finger on a member.
@@ -181,15 +235,20 @@ fn Model.stop(edit self, position: Int) {
   for frame in position..length { @record(frame) }
   @piles = List.filled(faders, [])
   @scripts.clear()
+  @own_presses.clear()
+  @group_presses.clear()
   @motions = List.filled(faders, :still)
 }
 
-fn stretches_between(one: [List<Int>], other: [List<Int>]) -> List<Stretch> {
+fn stretches_between(one: Version, other: Version) -> List<Stretch> {
   var stretches = List<Stretch>()
   for fader in 0..faders {
     changed = List
       .filled_by(length, frame => frame)
-      .filter(frame => one[fader][frame] != other[fader][frame])
+      .filter(
+        frame => one.curves[fader][frame] != other.curves[fader][frame]
+          or one.cuts[fader][frame] != other.cuts[fader][frame]
+      )
     if changed.first() is some(from) and changed.last() is some(last) {
       stretches.push(Stretch { fader, from, until: last + 1 })
     }
@@ -202,6 +261,7 @@ fn stretches_between(one: [List<Int>], other: [List<Int>]) -> List<Stretch> {
 
 fn Desk.expect_same_as(self, model: Model) {
   expect @curves() == model.curves
+  expect @cuts() == model.cuts
   expect @sliders().map(slider => Int(slider.position)) == model.sliders
   expect @sliders().map(slider => slider.motion) == model.motions
 }
@@ -211,7 +271,7 @@ fn play_on_both(session: Session, speed: Speed) -> List<List<Int>> {
   var desk = desk_for(session, speed)
   var model = Model { curves: desk.curves() }
   for pass in session.passes.first_items(6) {
-    before = desk.curves()
+    before = model.version()
     _ = desk.locate(pass.start / 2)
     for leg in pass.legs {
       from = desk.recorder.position
@@ -220,11 +280,17 @@ fn play_on_both(session: Session, speed: Speed) -> List<List<Int>> {
         expect desk.try_script(script) == model.try_script(script)
       }
 
+      for tap in leg.taps {
+        press = tap.press(from)
+        expect desk.try_press(press) == model.try_press(press)
+      }
+
       until = min(from + leg.frames, length)
       desk.play(until)
       for frame in from..until {
         model.land(frame)
         model.record(frame)
+        model.switch(frame)
         model.move_sliders(frame, speed)
       }
 
@@ -234,13 +300,14 @@ fn play_on_both(session: Session, speed: Speed) -> List<List<Int>> {
     revised = desk.stop()
     model.stop(desk.recorder.position)
     desk.expect_same_as(model)
-    expect revised == stretches_between(before, model.curves)
-    if model.curves != before { model.history.push(before) }
+    expect revised == stretches_between(before, model.version())
+    if model.version() != before { model.history.push(before) }
 
     for _ in 0..pass.undos {
       if model.history.pop() is some(restored) {
-        expect desk.recorder.undo() == stretches_between(restored, model.curves)
-        model.curves = restored
+        expect desk.recorder.undo() == stretches_between(restored, model.version())
+        model.curves = restored.curves
+        model.cuts = restored.cuts
       } else {
         expect desk.recorder.undo() fails :nothing_to_undo
       }
@@ -323,6 +390,41 @@ test "a change to a steady level starts from that level, and returns to it in ev
   steepest = (curve[lifted] - level).abs().ceil_div(script.blend)
   for frame in lifted..length - 1 { expect (curve[frame + 1] - curve[frame]).abs() <= steepest }
   expect curve[length - 1] == level
+}
+
+// This needs no model. It plays the same passes on three desks, and leaves out one's presses and
+// another's fingers.
+test "presses make no difference to the moves or the sliders, nor fingers to the cuts" (
+  session: Session,
+  speed: Speed,
+) {
+  var both = desk_for(session, speed), no_presses = copy both, no_fingers = copy both
+  for pass in session.passes.first_items(6) {
+    _ = (
+      both.locate(pass.start / 2),
+      no_presses.locate(pass.start / 2),
+      no_fingers.locate(pass.start / 2),
+    )
+    for leg in pass.legs {
+      from = both.recorder.position
+      for script in leg.touches.map(touch => touch.script(from)) {
+        expect both.try_script(script) == no_presses.try_script(script)
+      }
+
+      for press in leg.taps.map(tap => tap.press(from)) {
+        expect both.try_press(press) == no_fingers.try_press(press)
+      }
+
+      until = min(from + leg.frames, length)
+      both.play(until)
+      no_presses.play(until)
+      no_fingers.play(until)
+      expect both.sliders() == no_presses.sliders()
+    }
+
+    _ = (both.stop(), no_presses.stop(), no_fingers.stop())
+    expect both.curves() == no_presses.curves() and both.cuts() == no_fingers.cuts()
+  }
 }
 
 // ## A fader that's in no group

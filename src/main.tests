@@ -123,6 +123,22 @@ test "when several clients reach for one slider at once, only one finger gets it
   })
 }
 
+test "when several clients press one switch at once, only one press is recorded" {
+  with_server(() => {
+    expect send("studio", "1 song 1 100") == "ok 1\n"
+    for client in 0..3 { udp_connect_to("client-{client}", 8090) }
+    replies = simulate(only: [], () => tasks.map_index(3, client => {
+      send("client-{client}", "1 cut 0 {10 + client} 20")
+    }))
+
+    expect replies.sorted() == ["error 1 already_touched\n", "error 1 already_touched\n", "ok 1\n"]
+
+    winner = replies.find("ok 1\n") else panic("one was accepted")
+    expect send("studio", "2 play 100") == "ok 2\n"
+    expect send("studio", "3 cuts 0 0 100") == "ok 3 100 {10 + winner}:20\n"
+  })
+}
+
 test "the server stops cleanly when it's told to" {
   with_server(() => {
     since = checkpoint()
