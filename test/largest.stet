@@ -1,5 +1,5 @@
-// Runs the built server over a real socket, with the largest song and the most fingers it allows.
-// The test runner sets PROGRAM and PORT.
+// Runs the built server over a real socket, with the largest song and the most fingers, presses
+// and cuts that it allows. The test runner sets PROGRAM and PORT.
 import exec
 import net
 import settings
@@ -60,6 +60,42 @@ fn ride_whole_song(edit client: Client, offset: Int) {
   if client.ask("locate 0").words().count() != faders { panic("a fader wasn't revised") }
 }
 
+// Fader 0 is cut in every other frame, so its cuts take the most pages there can be.
+fn busy_cuts(from: Int) -> Text {
+  "{from + 1000} {List.filled_by(500, i => "{from + 2 * i}:{from + 2 * i + 1}").join(" ")}"
+}
+
+fn check_cuts_are_as_loaded(edit client: Client) {
+  for fader in 1..faders { client.check("cuts {fader} 0 {length}", "{length}") }
+  for from in 0..length by 1000 { client.check("cuts 0 {from} {length}", busy_cuts(from)) }
+}
+
+// One press after another cuts every fader, from the start of the song to its end.
+fn cut_whole_song(edit client: Client) {
+  for press in 0..fingers {
+    client.do("cutgroup 0 {length * press / fingers} {length * (press + 1) / fingers}")
+  }
+
+  client.do("play {length}")
+  client.do("locate 0")
+  for fader in 0..faders {
+    client.check("cuts {fader} 0 {length}", "{length} 0:{length}")
+    client.check("heard {fader} 0 {length}", "{length} 0:0")
+  }
+}
+
+// The largest song can undo four passes, even if each changes every fader's moves and cuts.
+fn undo_four_passes(edit client: Client) {
+  for pass in 0..4 {
+    client.do("ride 0 0 1 1 1:1")
+    client.do("cutgroup 0 {2 * pass + 1} {2 * pass + 2}")
+    client.do("play 10")
+    client.do("locate 0")
+  }
+
+  for _ in 0..4 { client.do("undo") }
+}
+
 fn main() {
   program = Env.get("PROGRAM") else panic("PROGRAM isn't set")
   port = settings.port("PORT") else panic("PORT isn't set")
@@ -80,6 +116,14 @@ fn main() {
   client.check("curve 1 180000 180001", "180001 180000:1023")
   client.do("undo")
   check_song_is_as_loaded(edit client)
+
+  for from in 0..length by 1000 { client.do("loadcuts 0 {from} {busy_cuts(from)}") }
+  cut_whole_song(edit client)
+  check_song_is_as_loaded(edit client)
+  client.do("undo")
+  undo_four_passes(edit client)
+  check_song_is_as_loaded(edit client)
+  check_cuts_are_as_loaded(edit client)
 
   if exec.stop(server, :term, 10s) is not :exited(0) { panic("the server didn't stop cleanly") }
 }
