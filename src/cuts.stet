@@ -31,6 +31,10 @@ pub fn Mix.load_cuts(edit self, fader: Fader, page: CutPage) {
 }
 
 fn CutPage.is_in_order(self) -> Bool {
+  claim if result {
+    every cut in @cuts { @from <= cut.from < cut.until <= @until }
+  }
+
   @cuts.all(cut => @from <= cut.from < cut.until <= @until)
     and every index in 1..@cuts.size { @cuts[index - 1].until <= @cuts[index].from }
 }

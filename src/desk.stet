@@ -51,8 +51,18 @@ spec fn has_yielded(
   }
 }
 
+// What a recorder makes of a `play` with no sliders around it, and its refusal if there is one.
+fn played_alone(take recorder: Recorder, until: Frame) -> (Recorder, Refusal?) {
+  recorder.play(until) catch refusal { return (recorder, refusal) }
+  (recorder, none)
+}
+
 // Plays each frame from the song position to just before `until`.
 pub fn Desk.play(edit self, until: Frame) {
+  spec alone = played_alone(old @recorder, until)
+  claim identical(@recorder, alone.0)
+  claim if alone.1 is some(reason) { fails refusal and refusal == reason } else { succeeds }
+
   claim if (old self).senses_its_fingers() { @senses_its_fingers() }
   claim if succeeds {
     every fader in 0..@recorder.mix.faders() {

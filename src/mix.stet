@@ -254,6 +254,10 @@ pub fn Mix.differences(self, other: Mix) -> List<Stretch> {
 
   var stretches = List<Stretch>()
   for fader in 0..@faders() {
+    invariant stretches.is_empty() == every done in 0..fader {
+      @curves[done] == other.curves[done] and @switches[done] == other.switches[done]
+    }
+
     moves = differing_frames(@curves[fader].value, other.curves[fader].value)
     cuts = differing_frames(@switches[fader].value, other.switches[fader].value)
     from = min(moves.0, cuts.0)
@@ -268,6 +272,8 @@ pub fn Mix.differences(self, other: Mix) -> List<Stretch> {
 // and then the start, which widen no other stretch.
 fn differing_frames<T: Equal>(ours: [T], theirs: [T]) -> (Size, Size) {
   proved require ours.size == theirs.size
+  claim if ours == theirs { result == (ours.size, 0) } else { result.0 < result.1 <= ours.size }
+  claim every frame in 0..ours.size { ours[frame] == theirs[frame] or result.0 <= frame < result.1 }
 
   if ours == theirs { return (ours.size, 0) }
 
