@@ -89,14 +89,16 @@ spec fn is_held(curve: [Setting], move: Move, until: Int) -> Bool {
     and every frame in move.at..until { Int(curve[frame]).clamp(0, 1023) == move.level }
 }
 
-// Whether a fader now sounds like a page, and all that the page doesn't cover is as it was.
+// Whether a fader now sounds like a page, and the cuts and all the other moves are as they were.
 pub spec fn Mix.has_loaded(self, before: Mix, fader: Fader, page: Page) -> Bool {
-  @sounds_like(fader, page, :moves) and every other in 0..@faders() {
-    every frame in 0..@length {
-      @at(other, frame) == before.at(other, frame)
-        or (other == fader and frame < page.until and any move in page.moves { move.at <= frame })
+  @sounds_like(fader, page, :moves)
+    and @switches == before.switches
+    and every other in 0..@faders() {
+      every frame in 0..@length {
+        @at(other, frame) == before.at(other, frame)
+          or (other == fader and frame < page.until and any move in page.moves { move.at <= frame })
+      }
     }
-  }
 }
 
 pub spec fn Mix.differs_only_in(self, stretches: [Stretch], other: Mix) -> Bool {

@@ -94,6 +94,12 @@ pub fn Recorder.load(edit self, fader: Fader, page: Page) {
 }
 
 pub fn Recorder.load_cuts(edit self, fader: Fader, page: CutPage) {
+  claim if succeeds {
+    @mix.has_loaded_cuts(old @mix, fader, page) and @earlier == @mix and @history.is_empty()
+  } else {
+    @mix == old @mix and @has_same_past_as(old self)
+  }
+
   @check_nothing_has_landed()
   @mix.load_cuts(fader, page)
   @earlier = @mix
