@@ -36,7 +36,7 @@ pub spec fn are_in_order(cuts: [Cut], from: Int, until: Int, gap: Int) -> Bool {
 
 // Whether a fader is now cut like a page, and every other cut and all the moves are as they were.
 pub spec fn Mix.has_loaded_cuts(self, before: Mix, fader: Fader, page: CutPage) -> Bool {
-  @is_cut_like(fader, page) and @curves == before.curves and every other in 0..@faders() {
+  @is_cut_like(fader, page) and @has_moves_of(before) and every other in 0..@faders() {
     every frame in 0..@length {
       @cut_at(other, frame) == before.cut_at(other, frame)
         or (other == fader and page.from <= frame < page.until)
@@ -137,6 +137,18 @@ pub fn saved_cuts_load_again(
 // Records as much of a press as lies in `from..until`.
 pub fn Mix.record_press(edit self, press: Press, from: Frame, until: Frame) {
   proved require until <= @length
+  claim @has_moves_of(old self)
+  claim press.from < until or self == old self
+  claim every fader in 0..@faders() {
+    every frame in 0..@length {
+      @cut_at(fader, frame)
+        == if from <= frame < until and press.reaches(fader, frame) {
+          press.action is not :uncut
+        } else {
+          (old self).cut_at(fader, frame)
+        }
+    }
+  }
 
   first = max(from, press.from)
   end = min(until, press.until)

@@ -44,6 +44,10 @@ pub spec fn Mix.has_shape_of(self, other: Mix) -> Bool {
   @faders() == other.faders() and @length == other.length
 }
 
+pub spec fn Mix.has_moves_of(self, other: Mix) -> Bool {
+  @length == other.length and @curves == other.curves
+}
+
 pub spec fn Mix.at(self, fader: Int, frame: Int) -> Int {
   if 0 <= fader < @curves.size and 0 <= frame < @curves[fader].value.size {
     @curves[fader].value[frame]
@@ -185,7 +189,7 @@ pub fn Mix.page(
 pub fn Mix.record(edit self, finger: Finger, from: Frame, until: Frame) {
   proved require until <= @length
   claim succeeds or fails :too_far
-  claim @has_shape_of(old self)
+  claim @has_shape_of(old self) and @switches == old @switches
   claim every fader in 0..@faders() {
     every frame in 0..@length {
       if not (from <= frame < until and finger.reaches(fader, frame)) {

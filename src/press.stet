@@ -19,8 +19,17 @@ pub type Press {
   claim @action is :cutgroup or @members.is_empty()
 
 pub fn Press.new(action: Action, fader: Fader, from: Frame, until: Frame) -> Press {
+  claim succeeds == (from < until)
+  claim if succeeds {
+    (result.action, result.fader, result.from, result.until) == (action, fader, from, until)
+  }
+
   if from >= until { fail Refusal.out_of_order }
   Press { action, fader, from, until }
+}
+
+pub spec fn Press.has_script_of(self, other: Press) -> Bool {
+  (@action, @fader, @from, @until) == (other.action, other.fader, other.from, other.until)
 }
 
 pub fn Press.lead(edit self, take members: List<Fader>) {
@@ -31,6 +40,14 @@ pub fn Press.lead(edit self, take members: List<Fader>) {
 
 pub fn Press.switches(self, fader: Size) -> Bool {
   fader == @fader or @members.any(member => member == fader)
+}
+
+pub spec fn Press.covers(self, fader: Int) -> Bool {
+  fader == @fader or any member in @members { member == fader }
+}
+
+pub spec fn Press.reaches(self, fader: Int, frame: Int) -> Bool {
+  @covers(fader) and @from <= frame < @until
 }
 
 // A master has two switches: its own, and its group's.

@@ -7,7 +7,7 @@ part layers, rules
 import ./finger { Finger }
 import ./groups { Groups }
 import ./mix { CutPage, Mix, Page, Stretch }
-import ./press { Press }
+import ./press { Action, Press }
 import ./refusal { Refusal }
 import ./units { Fader, FaderCount, Frame, SongLength, max_faders, max_frames }
 
@@ -54,12 +54,29 @@ pub type Recorder {
   claim keeps_balance(@groups, @fingers, @position, @mix, @earlier)
   claim every method except [group] { identical(@groups, old @groups) }
 
-  // No other method can edit the mix, move the song or lose a finger.
+  // An open pass has the cuts that its presses call for, as far as it has played, and no others.
+  claim has_cuts_of(@presses, @position, @mix, @earlier)
+  claim are_in_recording_order(@presses)
+
+  // A cutgroup cuts the faders that `group` named, and any other press has just its own fader.
+  claim every press in @presses {
+    every fader: Fader {
+      press.covers(fader)
+        == if press.action is :cutgroup {
+          @groups.leads(press.fader, fader)
+        } else {
+          fader == press.fader
+        }
+    }
+  }
+
+  // No other method can edit the mix, move the song, or lose a finger or a press.
   claim every method except [load, load_cuts, play, advance, stop, locate, undo] {
     @mix == old @mix
   }
   claim every method except [play, advance, stop, locate] { @position == old @position }
   claim every method except [script, play, advance, stop, locate] { @fingers == old @fingers }
+  claim every method except [script_press, play, advance, stop, locate] { @presses == old @presses }
 
   // Only a load, an undo or the end of a pass changes what can be gone back to.
   claim every method except [load, load_cuts, stop, locate, undo] { @has_same_past_as(old self) }
@@ -145,6 +162,14 @@ fn layer(finger: Finger) -> Int {
 }
 
 pub fn Recorder.script_press(edit self, take press: Press) {
+  claim if succeeds {
+    any at, added in @presses {
+      added.has_script_of(old press) and @presses.without(at) == old @presses
+    }
+  } else {
+    @presses == old @presses
+  }
+
   @mix.check_stretch(press.fader, press.from, press.until)
   if press.from < @position { fail Refusal.passed }
   if @presses.any(other => other.collides_with(press)) { fail Refusal.already_touched }
@@ -169,6 +194,7 @@ pub fn Recorder.play(edit self, until: Frame) {
 
   claim if old @position <= until <= @mix.length { succeeds or fails :too_far }
   claim if fails :too_far { @fingers.is_empty() } else { succeeds or @fingers == old @fingers }
+  claim if fails :too_far { @presses.is_empty() } else { @presses == old @presses }
 
   if until < @position { fail Refusal.passed }
   if until > @mix.length { fail Refusal.past_end }
@@ -179,8 +205,9 @@ pub fn Recorder.play(edit self, until: Frame) {
 // dropped. Returns what the pass revised.
 pub fn Recorder.stop(edit self) -> List<Stretch> {
   claim succeeds or fails :too_far
-  claim @position == old @position and @fingers.is_empty()
+  claim @position == old @position and @fingers.is_empty() and @presses.is_empty()
   claim if succeeds { @mix.differs_only_in(result, old @earlier) }
+  claim if succeeds { has_cuts_of(old @presses, old @position, @mix, old @earlier) }
   claim if succeeds {
     is_recorded(lifted(old @fingers, old @position), old @position, @mix.length, @mix, old @earlier)
       and is_same_between(0, old @position, @mix, old @mix)
@@ -261,11 +288,14 @@ pub fn Recorder.locate(edit self, frame: Frame) -> List<Stretch> {
     @position == frame
       and @fingers
         == (old @fingers).filter(finger => finger.from >= old @position and finger.from >= frame)
+      and @presses
+        == (old @presses).filter(press => press.from >= old @position and press.from >= frame)
   } else {
     @position == old @position
   }
 
   claim if succeeds { @mix.differs_only_in(result, old @earlier) }
+  claim if succeeds { has_cuts_of(old @presses, old @position, @mix, old @earlier) }
   claim if succeeds {
     is_recorded(lifted(old @fingers, old @position), old @position, @mix.length, @mix, old @earlier)
       and is_same_between(0, old @position, @mix, old @mix)
@@ -296,7 +326,7 @@ pub fn Recorder.locate(edit self, frame: Frame) -> List<Stretch> {
 fn Recorder.advance(edit self, until: Frame) {
   proved require @position <= until <= @mix.length
   claim succeeds or fails :too_far
-  claim succeeds or @fingers.is_empty()
+  claim succeeds or (@fingers.is_empty() and @presses.is_empty())
   claim if succeeds { @position == until and @has_played_on_from(old self) }
   claim if succeeds { is_same_outside(old @fingers, until, @mix, old @earlier) }
   claim if succeeds {
@@ -323,8 +353,31 @@ fn Recorder.advance(edit self, until: Frame) {
     fail refusal
   }
 
-  for press in @presses { @mix.record_press(press, @position, until) }
+  record_presses(edit @mix, @earlier, @presses, @position, until)
   @position = until
+}
+
+fn record_presses(edit mix: Mix, earlier: Mix, presses: [Press], from: Frame, until: Frame) {
+  proved require from <= until <= mix.length and has_cuts_of(presses, from, mix, earlier)
+  proved require are_in_recording_order(presses)
+  claim mix.has_moves_of(old mix) and has_cuts_of(presses, until, mix, earlier)
+  claim mix == old mix or any press in presses { press.from < until }
+
+  for index, press in presses {
+    invariant mix.has_moves_of(old mix)
+    invariant every fader in 0..mix.faders() {
+      every frame in 0..mix.length {
+        mix.cut_at(fader, frame)
+          == if from <= frame < until {
+            is_cut_under(presses[..index], earlier.cut_at(fader, frame), fader, frame)
+          } else {
+            (old mix).cut_at(fader, frame)
+          }
+      }
+    }
+
+    mix.record_press(press, from, until)
+  }
 }
 
 // A ride moves all of a group or none of it.

@@ -78,10 +78,11 @@ pub spec fn is_recorded(
 }
 
 // Whether the frames that have been played since `before` are recorded, and the ones before them
-// and the fingers' scripts are as they were. Each finger that landed knows if it's in a group.
+// and the scripts are as they were. Each finger that landed knows if it's in a group.
 pub spec fn Recorder.has_played_on_from(self, before: Recorder) -> Bool {
   is_recorded(@fingers, before.position, @position, @mix, @earlier)
     and is_same_between(0, before.position, @mix, before.mix)
+    and @presses == before.presses
     and @fingers.size == before.fingers.size
     and every index, finger in before.fingers {
       if before.position <= finger.from < @position {
@@ -96,6 +97,47 @@ pub spec fn Recorder.has_played_on_from(self, before: Recorder) -> Bool {
 // The fingers that have landed before `stop`, once any that are still down there have lifted.
 pub spec fn lifted(fingers: [Finger], stop: Frame) -> [Finger] {
   fingers.filter(finger => finger.from < stop).map(finger => finger.lifted_by(stop))
+}
+
+// Whether a fader is cut at a frame once these presses have been played, in any order. Its own
+// press decides, and failing that its group's.
+pub spec fn is_cut_under(presses: [Press], was_cut: Bool, fader: Int, frame: Int) -> Bool {
+  if is_pressed(presses, :cut, fader, frame) {
+    true
+  } else if is_pressed(presses, :uncut, fader, frame) {
+    false
+  } else {
+    was_cut or is_pressed(presses, :cutgroup, fader, frame)
+  }
+}
+
+spec fn is_pressed(presses: [Press], action: Action, fader: Int, frame: Int) -> Bool {
+  any press in presses { press.action == action and press.reaches(fader, frame) }
+}
+
+// Whether each switch has one press at a time, and the groups' presses come first.
+pub spec fn are_in_recording_order(presses: [Press]) -> Bool {
+  every upper in 0..presses.size {
+    every lower in 0..upper {
+      not presses[lower].collides_with(presses[upper])
+        and (presses[lower].action is :cutgroup or presses[upper].action is not :cutgroup)
+    }
+  }
+}
+
+// Whether a mix has just the cuts that these presses make of the earlier one's, in a pass that has
+// played as far as `stop`. No finger has any part in that.
+pub spec fn has_cuts_of(presses: [Press], stop: Int, mix: Mix, earlier: Mix) -> Bool {
+  every fader in 0..mix.faders() {
+    every frame in 0..mix.length {
+      mix.cut_at(fader, frame)
+        == if frame < stop {
+          is_cut_under(presses, earlier.cut_at(fader, frame), fader, frame)
+        } else {
+          earlier.cut_at(fader, frame)
+        }
+    }
+  }
 }
 
 // How many passes NOTES.md says can be undone.
