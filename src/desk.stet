@@ -107,7 +107,17 @@ fn catch_up(edit slider: Slider, fader: Fader, recorder: Recorder, from: Frame, 
       slider == old slider
     }
 
+    spec was_at = slider.position
     slider.step(frame, fingers, recorder.mix.level(fader, frame), speed)
+
+    // Unless a finger has the slider, its motor follows the moves, whether or not they're cut.
+    holds(
+      proof_only(
+        slider.motion is :touched
+          or slider.position
+            == recorder.mix.at(fader, frame).clamp(0, 1023).clamp(was_at - speed, was_at + speed)
+      )
+    )
 
     // In every frame, a slider that has any of the pass's fingers on it has its motor off.
     holds(
