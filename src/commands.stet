@@ -93,8 +93,10 @@ fn describe(stretch: Stretch) -> Text { "{stretch.fader}:{stretch.from}:{stretch
 // it's to `sliders`, wherever their sliders are and however slow their motors.
 pub fn no_command_sees_lag(take one: Desk, take other: Desk, command: Command) -> ProofOnly<Bool> {
   proved require identical(one.recorder, other.recorder)
+
+  // The search is quicker with `play` by itself.
   claim if command is :play(_) { result }
-  claim if command is not :play(_) { result } by { cases command }
+  claim if command is not :play(_) { result }
 
   var first: Desk? = one, second: Desk? = other
   first_reply = run(edit first, command) catch refusal { [refusal.name] }

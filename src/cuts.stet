@@ -57,13 +57,7 @@ pub fn Mix.load_cuts(edit self, fader: Fader, page: CutPage) {
 
   @switches[fader].edit_value(is_cut => {
     is_cut[page.from..page.until].fill(false)
-    for index, cut in page.cuts {
-      invariant every frame in page.from..page.until {
-        is_cut[frame] == lists(page.cuts[..index], frame)
-      }
-
-      is_cut[cut.from..cut.until].fill(true)
-    }
+    for cut in page.cuts { is_cut[cut.from..cut.until].fill(true) }
   })
 }
 
@@ -96,10 +90,6 @@ pub fn Mix.cut_page(self, fader: Fader, from: Frame, until: Frame, max_cuts: Siz
 
   var cuts = List<Cut>()
   for at in from..until {
-    invariant cuts.size <= max_cuts and are_in_order(cuts, from, at, 1)
-    invariant every cut in cuts { cut.until < at or cut == cuts[cuts.size - 1] }
-    invariant every frame in from..at { @cut_at(fader, frame) == lists(cuts, frame) }
-
     if not @is_cut(fader, at) { continue }
     if edit cuts.last() is some(last) and last.until == at {
       last.until = at + 1

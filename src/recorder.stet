@@ -357,6 +357,7 @@ fn Recorder.advance(edit self, until: Frame) {
   @position = until
 }
 
+// Records the presses in `from..until`. Only the claims need `earlier`.
 fn record_presses(edit mix: Mix, earlier: Mix, presses: [Press], from: Frame, until: Frame) {
   proved require from <= until <= mix.length and has_cuts_of(presses, from, mix, earlier)
   proved require are_in_recording_order(presses)
@@ -364,7 +365,6 @@ fn record_presses(edit mix: Mix, earlier: Mix, presses: [Press], from: Frame, un
   claim mix == old mix or any press in presses { press.from < until }
 
   for index, press in presses {
-    invariant mix.has_moves_of(old mix)
     invariant every fader in 0..mix.faders() {
       every frame in 0..mix.length {
         mix.cut_at(fader, frame)
