@@ -1,6 +1,6 @@
 # Motorized mixing faders
 
-A UDP server that simulates a bank of motorized faders. Your software loads an old mix and sends the song position. Slow motors chase the mix, and scripted fingers overwrite a passage, trim it, or ride a whole group. The console blends each change into the earlier pass and returns the revised curves, with undo.
+A UDP server that simulates a bank of motorized faders. Your software loads an old mix and sends the song position. Slow motors chase the mix, and scripted fingers overwrite a passage, trim it, or ride a whole group. The console blends each change into the earlier pass and returns the revised curves, with undo. It records each fader's cut (mute) switch beside its moves.
 
     stet build
     tmp/main --port 9000
@@ -23,6 +23,11 @@ It listens on 127.0.0.1 only, has no sign-in, and keeps one song in memory, whic
     ask curve 0 0 100           # ok 100 0:500 11:550 12:600 21:575 22:550 23:525 24:500
     ask curve 1 0 100           # ok 100 0:1000 11:1023 24:1000
     ask undo                    # ok 0:11:24 1:11:24
+    ask locate 0                # ok
+    ask cut 1 20 30             # ok
+    ask play 100                # ok
+    ask stop                    # ok 1:20:30
+    ask heard 1 0 100           # ok 100 0:1000 20:0 30:1000
 
 ## The protocol
 A request is one datagram of text, `ID COMMAND ARGUMENTS`, with up to 8,192 bytes after the id. The reply is `ok ID …` or `error ID REASON`, and src/refusal.stet lists the reasons.
@@ -66,7 +71,7 @@ The numbers are those of the rules in NOTES.md.
 
 1. **Motors yield.** A slider's motor is off in every frame that a finger is on it. Where the slider goes then depends only on that finger's script and on where it found the slider, and not on the mix or the motor's speed.
 2. **Lag isn't recorded.** Whatever the command, neither the mix nor any reply but that to `sliders` depends on where the sliders are, or on the motors' speed.
-3. **The rest stays as it was.** A whole pass changes nothing outside the scripted passages and their blends. If it ends early, a finger that's down changes only its shorter passage and the blend from there, and one that hasn't landed changes nothing.
+3. **The rest stays as it was.** A whole pass changes no move outside the scripted passages and their blends, and no cut outside its presses. If it ends early, a finger that's down changes only its shorter passage and the blend from there, and one that hasn't landed changes nothing.
 4. **Groups keep their balance.** A ride moves its master and the members that `group` named, and no other fader. Any two of them end a pass as far apart as they began it, counting travel past the end stops, except where a write or a trim edits one of the two. No fader is in two groups. That an opposite ride restores their levels exactly is only tested.
 5. **Joins are smooth.** All of this counts travel past the end stops, so it doesn't limit how short the part that's heard may be.
    - Each frame that's played is the earlier pass with the fingers that reach it laid over it in turn, and a stop or a jump finishes their blends.
@@ -74,23 +79,29 @@ The numbers are those of the rules in NOTES.md.
    - A finger starts from what's under it, goes straight from each waypoint to the next, and blends straight back to what's under it, each to within a level. A trim on a fader that's in no group does so as far as the end stops let it.
    - No step of a blend is larger than an even share of the way back, plus 2 for rounding and any step in what's under it. That's proved for each finger by itself. That the finished curve has no jump, under several fingers or after a later ride, is only tested.
    - No finger takes a fader that's in no group past an end stop, if what's under it is within them. That's proved for each finger by itself too. That saving such a fader's curve and loading it again makes no difference is only tested.
-6. **Undo is exact.** A pass that changes anything saves the mix from before it, and each undo restores the latest saved mix, back through as many passes as NOTES.md promises. Only a load or a new song loses them sooner. Undo is refused only if there's none left, or a finger has landed.
+6. **Undo is exact.** A pass that changes anything saves the mix from before it, with its moves and its cuts, and each undo restores the latest saved mix, back through as many passes as NOTES.md promises. Only `load`, `loadcuts` or a new song loses them sooner. Undo is refused only if there's none left, or a finger or a press has landed.
 7. **Nothing is done twice.** A request with a new id is carried out once, and its repeat gets the same reply. Neither that nor an older id is carried out again while the sender is remembered, which is until 1,024 others have been heard from since it last was. No command is run without that check. That the check is given the right sender and id, and keeps its memory between datagrams, is only tested.
+8. **Cuts and moves don't disturb each other.**
+   - A pass's moves come from the earlier moves and its fingers alone, as in rule 5, and its cuts from the earlier cuts and its presses alone.
+   - In each frame that has been played, a fader's own press decides. Failing that, it's cut if a `cutgroup` of its group is down, and otherwise as it was. A stop or a jump records no more of a press.
+   - `load` changes no cut, and `loadcuts` changes no move.
+   - In each frame that no finger has a slider, its motor takes it toward the level of the moves, whether or not they're cut. That the `loadcuts` and press commands themselves leave the sliders where they are is only tested.
+9. **Saved cuts load again exactly.** A page from `cuts` lists just the frames that are cut, in order and joined, and ends early only when it's full, at the start of the next cut. Loaded into any mix of that size, it's accepted and gives the same cuts in its range, and changes no others. That a full page fits in a request, and that `loadcuts` is refused for no other reason than a bad request or an open pass, are only tested.
 
 These are proved too:
-- A load that's accepted sets the levels that it lists, and changes no other part of the mix. `curve` gives the mix's own levels, for any stretch of the song.
-- The stretches that `stop`, `locate` and `undo` report include every frame that changed. That they're no wider is only tested.
+- A load that's accepted sets the levels that it lists, and changes no other part of the mix. `curve` gives the mix's own levels, for any stretch of the song, and `heard` gives them with 0 wherever the fader is cut.
+- The stretches that `stop`, `locate` and `undo` report include every frame whose move or cut changed. That they're no wider is only tested.
 - After any command, a slider reads as `touched` just when a finger of the open pass had it in the latest frame. That the motors are off once a pass ends is only tested.
 - A refused command leaves the desk as it was, unless the reason is `too_far`. That's the only reason to refuse a stop, a jump within the song, or playing on within it.
 - No request makes the server panic.
 
 The proofs start from a command that has been parsed, and end before its reply is worded. So these are only tested, by examples and by random sessions against plain models:
 - parsing requests, wording replies, and that each command calls the right part of the desk
-- that a valid `load`, `group` or finger is accepted, and which reason a refusal gives
+- that a valid `load`, `group`, finger or press is accepted, and which reason a refusal gives
 - that `too_far` comes only when a setting is out of range
-- that a slider under a finger takes the right path for its script, and that a motor aims for the mix
+- that a slider under a finger takes the right path for its script
 
-test/largest.stet runs the largest song over a real socket. At that size the server needs about 560 MB. Playing the whole hour in one request, under 4,096 rides of every fader, takes about 4 seconds, or 10 with a waypoint in every frame, and other requests wait for it. Playing one frame takes about 1 ms, or 10 under a thousand blends of every fader.
+test/largest.stet runs the largest song over a real socket. At that size the server needs about 560 MB, or 850 MB if every pass that can be undone changes every fader's cuts too. Playing the whole hour in one request, under 4,096 rides of every fader, takes about 4 seconds, or 10 with a waypoint in every frame, and other requests wait for it. Playing one frame takes about 1 ms, or 10 under a thousand blends of every fader. The whole hour under 4,096 `cutgroup`s of every fader takes about 0.2 seconds.
 
 ## The code
-main, senders, protocol and commands in src/ handle the network. desk joins the physical side (slider) to the recording side (recorder, with mix, finger and groups), which can't see it. The recorder's claims use the terms in rules, and joins and layers have the proofs of rule 5.
+main, senders, protocol and commands in src/ handle the network. desk joins the physical side (slider) to the recording side (recorder, with mix, cuts, finger, press and groups), which can't see it. The recorder's claims use the terms in rules, and joins and layers have the proofs of rule 5.
