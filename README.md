@@ -82,7 +82,7 @@ The numbers are those of the rules in NOTES.md.
 6. **Undo is exact.** A pass that changes anything saves the mix from before it, with its moves and its cuts, and each undo restores the latest saved mix, back through as many passes as NOTES.md promises. Only `load`, `loadcuts` or a new song loses them sooner. Undo is refused only if there's none left, or a finger or a press has landed.
 7. **Nothing is done twice.** A request with a new id is carried out once, and its repeat gets the same reply. Neither that nor an older id is carried out again while the sender is remembered, which is until 1,024 others have been heard from since it last was. No command is run without that check. That the check is given the right sender and id, and keeps its memory between datagrams, is only tested.
 8. **Cuts and moves don't disturb each other.**
-   - A pass's moves come from the earlier moves and its fingers alone, as in rule 5, and its cuts from the earlier cuts and its presses alone.
+   - A pass's moves come from the earlier moves and its fingers alone, as in rule 5, and its cuts from the earlier cuts and its presses alone. But `too_far` discards both together.
    - In each frame that has been played, a fader's own press decides. Failing that, it's cut if a `cutgroup` of its group is down, and otherwise as it was. A stop or a jump records no more of a press.
    - `load` changes no cut, and `loadcuts` changes no move.
    - In each frame that no finger has a slider, its motor takes it toward the level of the moves, whether or not they're cut. That the `loadcuts` and press commands themselves leave the sliders where they are is only tested.
