@@ -1,10 +1,15 @@
 # Notes
 
 ## Open questions about the spec
-None. The owner has settled the earlier ones, which are under "Decided" below.
+- Should `snap` move a slider that a finger is on? Its ticket says "every slider", but that would
+  break rule 1, which the ticket doesn't name. So it leaves a `touched` slider with its finger.
+- Should a press alone make `snap` use the latest frame played? Its ticket says so, since `undo` is
+  then refused, and so it does. I don't take that to break rule 8: the press only opens the pass, as
+  it does for `load` and `undo`. But where the mix has a move just at the song position, `snap` goes
+  to a different level than it would without the press.
 
 ## Rules that must always hold
-1. A motor never pushes against a touching finger.
+1. A motor never pushes against a touching finger, even for a `snap`.
 2. A motor's lag is never recorded as a move: I get the same curves however slow the motors are.
 3. Everything outside an edited passage and its blend stays exactly as it was. So does every cut
    outside a press.
@@ -16,6 +21,8 @@ None. The owner has settled the earlier ones, which are under "Decided" below.
 8. Cuts and moves never disturb each other. No press or `loadcuts` changes a level or a slider, and
    no write, trim, ride or `load` changes a cut.
 9. Saving a fader's cuts and loading them again gives exactly the same cuts.
+10. I get the same moves, cuts and revised stretches with or without a `snap`.
+11. A second `snap` straight after the first changes nothing.
 
 ## Other rules
 ### Decided by the owner
@@ -52,6 +59,16 @@ None. The owner has settled the earlier ones, which are under "Decided" below.
 - A stretch in `loadcuts` that's empty, out of order, overlapping or outside the range is
   `out_of_order`. But a number that no song has as a frame is `bad_arguments`, as it is everywhere.
 
+### Snapping
+- `snap` takes each slider straight to the level that `curve` gives at the song position, whatever
+  the motors' speed. At the end of the song, or while a pass is recording (when `undo` is refused
+  with `recording`), that's the level of the frame before.
+- It skips a slider that reads `touched`, and still replies `ok`. That's from when the song has
+  played a finger's FROM until it has played its UNTIL, or the pass ends. Once the finger lifts, the
+  slider catches up at the motors' usual speed. A ride holds only its master, so the members snap.
+- It changes only where the sliders are. Their states, the song position, the motors' speed, the
+  pass, its scripts and the undo history all stay as they were.
+
 ### The rest
 - A stop or a jump lifts any finger that's down, and its blend is finished from there. That's where
   its script has it at the song position, which is one frame on from the last that was played.
@@ -60,7 +77,8 @@ None. The owner has settled the earlier ones, which are under "Decided" below.
 - A finger may land during a blend, and starts from the blended level.
 - A finger moves as fast as its script says. Only its joins with the earlier pass are smoothed.
 - A blend is cut off by the end of the song.
-- Motors move only while the song plays. Sliders start at 0, and a jump or an undo leaves them be.
+- Motors move only while the song plays, or for a `snap`. Sliders start at 0, and a jump, a load or
+  an undo leaves them be.
 - A slider's state is that of the latest frame played. When a pass ends, every slider is `still`.
 - `curve`, `cuts` and `heard` show a pass that's still open as far as it has played.
 - A write on a member overrides its master's ride, and a trim on a member adds to it. A ride that
