@@ -59,6 +59,7 @@ Time is counted in frames, nominally 100 a second. Faders are numbered from 0, a
 | `group MASTER MEMBER…` | Sets a master's members. With none, it dissolves the group. |
 | `motors SPEED` | Sets how many levels a motor travels in a frame. That starts at 10. |
 | `sliders` | Replies with the song position, and then `LEVEL:STATE` for each physical slider. The state is `still`, `driven` or `touched`. |
+| `snap` | Takes each slider straight to its level in the mix at the song position, without playing. A `touched` slider stays with its finger. |
 
 A finger lands when the song plays through FROM, and starts from the earlier pass's level. It moves in straight lines through its waypoints, which come after FROM and no later than UNTIL, and rests after the last. It lifts at UNTIL, and its change fades out over the next BLEND frames (1 to 1,000).
 

@@ -75,6 +75,10 @@ fn run(edit song: Desk?, command: Command) -> List<Text> fails Refusal {
       ["{desk.recorder.position}"]
         + desk.sliders().map(slider => "{slider.position}:{slider.motion.name}")
     }
+    :snap => {
+      opened(edit song).snap()
+      []
+    }
   }
 }
 

@@ -132,6 +132,12 @@ fn catch_up(edit slider: Slider, fader: Fader, recorder: Recorder, from: Frame, 
   }
 }
 
+// Takes each slider that no finger has straight to its level in the mix. No frame is played.
+pub fn Desk.snap(edit self) {
+  frame = @recorder.current_frame()
+  for fader in 0..@recorder.mix.faders() { @bank[fader].snap(@recorder.mix.level(fader, frame)) }
+}
+
 pub fn Desk.stop(edit self) -> List<Stretch> {
   revised = @recorder.stop() catch :too_far { @give_up_pass() }
   @come_to_rest()

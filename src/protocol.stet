@@ -26,6 +26,7 @@ pub type Command =
   | press(Press)
   | motors(Speed)
   | sliders
+  | snap
 
 // Returns none unless the datagram begins with a number. A reply never does, so two consoles can't
 // be set to answering each other forever.
@@ -66,6 +67,7 @@ pub fn parse_command(text: [u8]) -> Command fails Refusal {
     [name, ..] if Action.from_name(name) is some(action) => :press(parse_press(action, words[1..]))
     ["motors", speed] => :motors(Speed.of(parse_number(speed)) else fail :bad_arguments)
     ["sliders"] => :sliders
+    ["snap"] => :snap
     [name, ..] if is_command(name) => fail :bad_arguments
     else => fail :unknown_command
   }
@@ -73,7 +75,7 @@ pub fn parse_command(text: [u8]) -> Command fails Refusal {
 
 fn is_command(name: Str) -> Bool {
   name is "song" | "load" | "curve" | "play" | "locate" | "stop" | "undo" | "group" | "motors"
-    | "sliders" | "loadcuts" | "cuts" | "heard"
+    | "sliders" | "loadcuts" | "cuts" | "heard" | "snap"
 }
 
 fn parse_number(word: Str) -> Int { word.to_int() else fail Refusal.bad_arguments }

@@ -87,9 +87,18 @@ pub fn Recorder.new(faders: FaderCount, length: SongLength) -> Recorder {
   Recorder { mix, earlier: mix }
 }
 
+fn Recorder.is_recording(self) -> Bool {
+  @fingers.any(finger => finger.from < @position) or @presses.any(press => press.from < @position)
+}
+
+// The frame that has the mix's levels as they stand. That's the one at the song position, unless a
+// pass has yet to write it, or the song has ended.
+pub fn Recorder.current_frame(self) -> Frame {
+  if @is_recording() or @position == @mix.length { @position - 1 } else { @position }
+}
+
 fn Recorder.check_nothing_has_landed(self) {
-  if @fingers.any(finger => finger.from < @position) { fail Refusal.recording }
-  if @presses.any(press => press.from < @position) { fail Refusal.recording }
+  if @is_recording() { fail Refusal.recording }
 }
 
 fn Recorder.check_pass_has_room(self) {

@@ -2,8 +2,8 @@
 import ./finger { Finger }
 import ./units { Frame, Level, Speed }
 
-// What had the slider in the latest frame of the open pass. The motor is only powered if that's
-// `driven`.
+// What had the slider in the latest frame of the open pass. The motor was only powered in that
+// frame if it's `driven`.
 pub type Motion = still | driven | touched
 
 pub type Slider {
@@ -47,6 +47,11 @@ pub fn Slider.step(edit self, frame: Frame, fingers: [Finger], target: Level, sp
     some(finger) => @follow(finger, frame)
     none => @drive(target, speed)
   }
+}
+
+// Goes straight to the target, unless the motor would have to push against a finger.
+pub fn Slider.snap(edit self, target: Level) {
+  if @motion is not :touched { @position = target }
 }
 
 pub fn Slider.come_to_rest(edit self) { @motion = :still }
