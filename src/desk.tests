@@ -30,9 +30,9 @@ data Touch {
 data Tap { action: Action, fader: Strip, wait: Gap, held: (Gap, Gap) }
 
 // Fingers and presses are scripted before each stretch is played, and so also while others are
-// down.
-data Leg { touches: List<Touch>, taps: List<Tap>, frames: Gap }
-data Pass { start: Instant, legs: List<Leg>, undos: Undos }
+// down. A snap may come between the scripting and the playing, and after a pass and its undos.
+data Leg { touches: List<Touch>, taps: List<Tap>, has_snap: Bool, frames: Gap }
+data Pass { start: Instant, legs: List<Leg>, undos: Undos, has_snap: Bool }
 data Session { moves: List<(Strip, Instant, Level)>, passes: List<Pass> }
 
 data Script {
@@ -227,6 +227,17 @@ fn Model.move_sliders(edit self, frame: Int, speed: Int) {
   }
 }
 
+fn Model.snap(edit self, position: Int) {
+  landed = @scripts.filter(script => script.from < position)
+  is_recording =
+    not landed.is_empty() or (@own_presses + @group_presses).any(press => press.from < position)
+  frame = if is_recording { position - 1 } else { min(position, length - 1) }
+  for fader in 0..faders {
+    if landed.any(script => script.fader == fader and script.is_down(position - 1)) { continue }
+    @sliders[fader] = @curves[fader][frame].clamp(0, 1023)
+  }
+}
+
 fn Model.stop(edit self, position: Int) {
   for edit pile in @piles {
     for edit script in pile { script.until = min(script.until, position) }
@@ -266,6 +277,15 @@ fn Desk.expect_same_as(self, model: Model) {
   expect @sliders().map(slider => slider.motion) == model.motions
 }
 
+// The desk snaps twice, and the model only once.
+fn snap_both(edit desk: Desk, edit model: Model) {
+  model.snap(desk.recorder.position)
+  for _ in 0..2 {
+    desk.snap()
+    desk.expect_same_as(model)
+  }
+}
+
 // Plays a session on a desk and on the model, and returns the desk's curves.
 fn play_on_both(session: Session, speed: Speed) -> List<List<Int>> {
   var desk = desk_for(session, speed)
@@ -284,6 +304,8 @@ fn play_on_both(session: Session, speed: Speed) -> List<List<Int>> {
         press = tap.press(from)
         expect desk.try_press(press) == model.try_press(press)
       }
+
+      if leg.has_snap { snap_both(edit desk, edit model) }
 
       until = min(from + leg.frames, length)
       desk.play(until)
@@ -314,6 +336,8 @@ fn play_on_both(session: Session, speed: Speed) -> List<List<Int>> {
 
       desk.expect_same_as(model)
     }
+
+    if pass.has_snap { snap_both(edit desk, edit model) }
   }
 
   desk.curves()

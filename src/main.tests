@@ -139,6 +139,25 @@ test "when several clients press one switch at once, only one press is recorded"
   })
 }
 
+test "a snap from one client never takes a slider from the finger that another's play lands" {
+  with_server(() => {
+    for id, command in ["song 2 100", "load 0 100 0:500", "load 1 100 0:500", "trim 0 0 20 1"] {
+      expect send("studio", "{id} {command}") == "ok {id}\n"
+    }
+
+    for client in 0..2 { udp_connect_to("client-{client}", 8090) }
+    replies = simulate(only: [], () => tasks.map_index(2, client => {
+      send("client-{client}", if client == 0 { "1 snap" } else { "1 play 5" })
+    }))
+
+    expect replies == ["ok 1\n", "ok 1\n"]
+
+    // Either the snap came first, or the finger did.
+    expect send("studio", "4 sliders") is "ok 4 5 500:touched 500:still\n"
+      | "ok 4 5 0:touched 500:driven\n"
+  })
+}
+
 test "the server stops cleanly when it's told to" {
   with_server(() => {
     since = checkpoint()

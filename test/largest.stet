@@ -84,6 +84,18 @@ fn cut_whole_song(edit client: Client) {
   }
 }
 
+// A snap has to look through the most fingers that a pass can have, as none of them has landed.
+fn snap_every_slider(edit client: Client) {
+  client.do("locate 1000")
+  for finger in 0..fingers { client.do("ride 0 {1000 + finger} {1001 + finger} 1000") }
+  client.do("snap")
+
+  members = List.filled_by(faders - 1, member => "{(member + 1) * 8}:still")
+  client.check("sliders", "1000 1000:still {members.join(" ")}")
+  client.do("stop")
+  client.do("locate 0")
+}
+
 // The largest song can undo four passes, even if each changes every fader's moves and cuts.
 fn undo_four_passes(edit client: Client) {
   for pass in 0..4 {
@@ -107,6 +119,7 @@ fn main() {
   :ok(socket) = Udp.connect("127.0.0.1", port) else panic("couldn't connect")
   var client = Client { socket }
   load_song(edit client)
+  snap_every_slider(edit client)
 
   ride_whole_song(edit client, 300)
   ride_whole_song(edit client, -300)
