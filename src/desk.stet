@@ -134,6 +134,23 @@ fn catch_up(edit slider: Slider, fader: Fader, recorder: Recorder, from: Frame, 
 
 // Takes each slider that no finger has straight to its level in the mix. No frame is played.
 pub fn Desk.snap(edit self) {
+  claim identical(@recorder, old @recorder) and @motor_speed == old @motor_speed
+  claim every fader in 0..@recorder.mix.faders() {
+    @bank[fader].motion == (old @bank)[fader].motion
+      and (@bank[fader].motion is :touched
+        or @bank[fader].position
+          == @recorder.mix.at(fader, @recorder.current_frame()).clamp(0, 1023))
+  }
+
+  // No motor pushes against a finger that has landed, and that the song hasn't yet seen lift.
+  claim if (old self).senses_its_fingers() {
+    every finger in @recorder.fingers {
+      if finger.from < @recorder.position <= finger.until {
+        @bank[finger.fader] == (old @bank)[finger.fader]
+      }
+    }
+  }
+
   frame = @recorder.current_frame()
   for fader in 0..@recorder.mix.faders() { @bank[fader].snap(@recorder.mix.level(fader, frame)) }
 }
@@ -174,4 +191,13 @@ pub fn lag_is_not_recorded(take one: Desk, take other: Desk, until: Frame) -> Pr
   one.play(until)
   other.play(until)
   proof_only(identical(one.recorder, other.recorder))
+}
+
+pub fn second_snap_changes_nothing(take desk: Desk) -> ProofOnly<Bool> {
+  claim result
+
+  desk.snap()
+  spec once = desk
+  desk.snap()
+  proof_only(identical(desk, once))
 }

@@ -94,6 +94,13 @@ fn Recorder.is_recording(self) -> Bool {
 // The frame that has the mix's levels as they stand. That's the one at the song position, unless a
 // pass has yet to write it, or the song has ended.
 pub fn Recorder.current_frame(self) -> Frame {
+  spec nothing_has_landed = every finger in @fingers { finger.from >= @position }
+    and every press in @presses { press.from >= @position }
+  claim result == if nothing_has_landed { min(@position, @mix.length - 1) } else { @position - 1 }
+
+  // It's never outside the song, nor a frame that a pass with changes has yet to write.
+  claim result < @mix.length and (@mix == @earlier or result < @position)
+
   if @is_recording() or @position == @mix.length { @position - 1 } else { @position }
 }
 
