@@ -65,12 +65,14 @@ A finger lands when the song plays through FROM, and starts from the earlier pas
 
 A press lands as a finger does, and is recorded as far as the song plays. It switches at once, and leaves the slider and the moves under it alone.
 
+A jump, a load or an undo leaves the sliders where they are, so follow it with `snap` to see the balance. That uses the level that `curve` gives, whatever the motors' speed. At the end of the song, or once a finger or a press of the pass has landed, it uses the frame before the song position.
+
 A fader that's in no group goes no further than its end stops, so a trim that meets one blends back from there. But one in a group that a trim or a ride has pushed past a stop remembers how far, and that's where a later finger starts from and fades back to. You only hear the part of each line that's within the end stops. So a write to 300 on a member that's 600 below the stop is silent for two thirds of its way up, and of its blend. In return, a ride that brings the group back uncovers the rest of those lines, and no step. NOTES.md has the finer rules.
 
 ## What's proved
 The numbers are those of the rules in NOTES.md.
 
-1. **Motors yield.** A slider's motor is off in every frame that a finger is on it. Where the slider goes then depends only on that finger's script and on where it found the slider, and not on the mix or the motor's speed.
+1. **Motors yield.** A slider's motor is off in every frame that a finger is on it. Where the slider goes then depends only on that finger's script and on where it found the slider, and not on the mix or the motor's speed. A `snap` leaves that slider as it is.
 2. **Lag isn't recorded.** Whatever the command, neither the mix nor any reply but that to `sliders` depends on where the sliders are, or on the motors' speed.
 3. **The rest stays as it was.** A whole pass changes no move outside the scripted passages and their blends, and no cut outside its presses. If it ends early, a finger that's down changes only its shorter passage and the blend from there, and one that hasn't landed changes nothing.
 4. **Groups keep their balance.** A ride moves its master and the members that `group` named, and no other fader. Any two of them end a pass as far apart as they began it, counting travel past the end stops, except where a write or a trim edits one of the two. No fader is in two groups. That an opposite ride restores their levels exactly is only tested.
@@ -88,8 +90,11 @@ The numbers are those of the rules in NOTES.md.
    - `load` changes no cut, and `loadcuts` changes no move.
    - In each frame that no finger has a slider, its motor takes it toward the level of the moves, whether or not they're cut. That the `loadcuts` and press commands themselves leave the sliders where they are is only tested.
 9. **Saved cuts load again exactly.** A page from `cuts` lists just the frames that are cut, in order and joined, and ends early only when it's full, at the start of the next cut. Loaded into any mix of that size, it's accepted and gives the same cuts in its range, and changes no others. That a full page fits in a request, and that `loadcuts` is refused for no other reason than a bad request or an open pass, are only tested.
+10. **A snap isn't recorded.** It leaves the mix, the song position, the open pass, its scripts and the undo history as they were. So by rule 2, no later reply but that to `sliders` depends on it.
+11. **A second snap changes nothing,** straight after the first.
 
 These are proved too:
+- A snap takes every slider that isn't `touched` to the level of its moves, cut or not, within the end stops. That's at the song position, or at the frame before if the song has ended or a finger or a press has landed. It changes no slider's state, nor the motors' speed.
 - A load that's accepted sets the levels that it lists, and changes no other part of the mix. `curve` gives the mix's own levels, for any stretch of the song, and `heard` gives them with 0 wherever the fader is cut.
 - The stretches that `stop`, `locate` and `undo` report include every frame whose move or cut changed. That they're no wider is only tested.
 - After any command, a slider reads as `touched` just when a finger of the open pass had it in the latest frame. That the motors are off once a pass ends is only tested.
