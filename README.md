@@ -67,45 +67,49 @@ A press lands as a finger does, and is recorded as far as the song plays. It swi
 
 A jump, a load or an undo leaves the sliders where they are, so follow it with `snap` to see the balance. That uses the level that `curve` gives, whatever the motors' speed. At the end of the song, or once a finger or a press of the pass has landed, it uses the frame before the song position.
 
-A fader that's in no group goes no further than its end stops, so a trim that meets one blends back from there. But one in a group that a trim or a ride has pushed past a stop remembers how far, and that's where a later finger starts from and fades back to. You only hear the part of each line that's within the end stops. So a write to 300 on a member that's 600 below the stop is silent for two thirds of its way up, and of its blend. In return, a ride that brings the group back uncovers the rest of those lines, and no step. NOTES.md has the finer rules.
+A fader that's in no group goes no further than its end stops, so a trim that meets one blends back from there. But one in a group that a trim or a ride has pushed past a stop remembers how far, and that's where a later finger starts from and fades back to. You only hear the part of each line that's within the end stops. So a write to 300 on a member that's 600 below the stop is silent for two thirds of its way up, and of its blend. In return, a ride that brings the group back uncovers the rest of those lines, and no step. A fader that leaves its group still remembers how far it was pushed, until its curve is loaded again. NOTES.md has the finer rules.
 
 ## What's proved
-The numbers are those of the rules in NOTES.md.
+The numbers are those of the rules in NOTES.md. Every proof starts from a parsed command, and ends before its reply is worded. What's only tested is named with its rule, or in the last list.
 
-1. **Motors yield.** A slider's motor is off in every frame that a finger is on it. Where the slider goes then depends only on that finger's script and on where it found the slider, and not on the mix or the motor's speed. A `snap` leaves that slider as it is.
-2. **Lag isn't recorded.** Whatever the command, neither the mix nor any reply but that to `sliders` depends on where the sliders are, or on the motors' speed.
-3. **The rest stays as it was.** A whole pass changes no move outside the scripted passages and their blends, and no cut outside its presses. If it ends early, a finger that's down changes only its shorter passage and the blend from there, and one that hasn't landed changes nothing.
-4. **Groups keep their balance.** A ride moves its master and the members that `group` named, and no other fader. Any two of them end a pass as far apart as they began it, counting travel past the end stops, except where a write or a trim edits one of the two. No fader is in two groups. That an opposite ride restores their levels exactly is only tested.
-5. **Joins are smooth.** All of this counts travel past the end stops, so it doesn't limit how short the part that's heard may be.
-   - Each frame that's played is the earlier pass with the fingers that reach it laid over it in turn, and a stop or a jump finishes their blends.
-   - A finger goes over every one that had lifted when it landed, and a finger on a member goes over every ride that lands before it lifts. Nothing goes over a finger on its own fader while it's down.
-   - A finger starts from what's under it, goes straight from each waypoint to the next, and blends straight back to what's under it, each to within a level. A trim on a fader that's in no group does so as far as the end stops let it.
-   - No step of a blend is larger than an even share of the way back, plus 2 for rounding and any step in what's under it. That's proved for each finger by itself. That the finished curve has no jump, under several fingers or after a later ride, is only tested.
-   - No finger takes a fader that's in no group past an end stop, if what's under it is within them. That's proved for each finger by itself too. That saving such a fader's curve and loading it again makes no difference is only tested.
-6. **Undo is exact.** A pass that changes anything saves the mix from before it, with its moves and its cuts, and each undo restores the latest saved mix, back through as many passes as NOTES.md promises. Only `load`, `loadcuts` or a new song loses them sooner. Undo is refused only if there's none left, or a finger or a press has landed.
-7. **Nothing is done twice.** A request with a new id is carried out once, and its repeat gets the same reply. Neither that nor an older id is carried out again while the sender is remembered, which is until 1,024 others have been heard from since it last was. No command is run without that check. That the check is given the right sender and id, and keeps its memory between datagrams, is only tested.
+Rules 4 and 5 count a group's travel past the end stops, which isn't heard and which `curve` doesn't save. So saving and loading a group that's past a stop loses its balance there.
+
+1. **Motors yield.** A slider's motor is off while a finger is on it, even for a `snap`. Where the slider goes then depends only on the finger's script and on where the finger found it.
+2. **Lag isn't recorded.** The sliders' places and the motors' speed make no difference to the mix, or to any reply except that to `sliders`.
+3. **The rest stays as it was.** A pass changes no move outside its fingers' passages and blends, and no cut outside its presses. If it ends early, each passage ends there too, and its blend starts there. A finger that hasn't landed changes nothing.
+4. **Groups keep their balance.** A ride moves its master and the members that `group` named, and no other fader. Any two of them end a pass as far apart as they began it, except where a write or a trim edits one of the two. No fader is in two groups. That an opposite ride restores their levels exactly is only tested.
+5. **Joins are smooth.** Fingers are laid over the earlier pass one on top of another, and a stop or a jump finishes their blends. "What's under" a finger is the earlier pass with the lower fingers laid on it.
+   - A finger goes on top of those that had lifted when it landed. A finger on a member also goes on top of any ride that lands before it lifts. While a finger is down, it's the top one on its own fader.
+   - A finger starts from what's under it, goes straight from waypoint to waypoint, and blends straight back, all to within a level. On a fader in no group, the end stops limit a trim.
+   - No step of a blend is larger than an even share of the way back, plus 2 for rounding, plus any step in what's under it.
+   - On a fader that's in no group when a finger lands, that finger stays within the end stops wherever what's under it does.
+   - Those last three are proved for one finger at a time. That the finished curve has no jump, under several fingers or after a later ride, is only tested.
+   - You can still hear a step: if the script has a very short line or blend, or if most of one is past an end stop.
+6. **Undo is exact.** Each undo restores the moves and cuts from before the latest pass that changed any. That goes back 100 passes, or as few as 4 in the largest songs, but never past a `load`, a `loadcuts` or a new song. Undo is refused only if there's none left, or a finger or a press has landed.
+7. **Nothing is done twice.** A request with a higher id than its sender's last is carried out once, and its repeat gets the same reply. An older id isn't carried out. That holds until the sender is forgotten, which is when 1,024 others have been heard from since its last datagram. No command is run without this check. That the check is given the right sender and id, and keeps its memory between datagrams, is only tested.
 8. **Cuts and moves don't disturb each other.**
-   - A pass's moves come from the earlier moves and its fingers alone, as in rule 5, and its cuts from the earlier cuts and its presses alone. But `too_far` discards both together.
-   - In each frame that has been played, a fader's own press decides. Failing that, it's cut if a `cutgroup` of its group is down, and otherwise as it was. A stop or a jump records no more of a press.
+   - A pass's moves come only from the earlier moves and its fingers, and its cuts only from the earlier cuts and its presses. But `too_far` discards both together.
+   - In each frame that's played, a fader's own press decides whether it's cut. With none, it's cut if a `cutgroup` of its group is down, and otherwise stays as it was. A stop or a jump ends a press.
    - `load` changes no cut, and `loadcuts` changes no move.
-   - In each frame that no finger has a slider, its motor takes it toward the level of the moves, whether or not they're cut. That the `loadcuts` and press commands themselves leave the sliders where they are is only tested.
-9. **Saved cuts load again exactly.** A page from `cuts` lists just the frames that are cut, in order and joined, and ends early only when it's full, at the start of the next cut. Loaded into any mix of that size, it's accepted and gives the same cuts in its range, and changes no others. That a full page fits in a request, and that `loadcuts` is refused for no other reason than a bad request or an open pass, are only tested.
-10. **A snap isn't recorded.** It leaves the mix, the song position, the open pass, its scripts and the undo history as they were. So by rule 2, no later reply but that to `sliders` depends on it.
+   - As the song plays, a slider with no finger on it follows the moves, cut or not. That the `loadcuts` and press commands move no slider is only tested. A press that has landed does change which frame `snap` uses, as below.
+9. **Saved cuts load again exactly.** A page from `cuts` lists just the frames that are cut, in order and joined. It ends early only when it's full, at the start of the next cut. Loading it into any song of that size gives the same cuts in its range, and changes no others. That a full page fits in a request, and that only an open pass gets it refused, are only tested.
+10. **A snap isn't recorded.** It leaves the mix, the song position, the open pass, its scripts and the undo history as they were. So by rule 2, it affects no later reply except that to `sliders`.
 11. **A second snap changes nothing,** straight after the first.
 
 These are proved too:
-- A snap takes every slider that isn't `touched` to the level of its moves, cut or not, within the end stops. That's at the song position, or at the frame before if the song has ended or a finger or a press has landed. It changes no slider's state, nor the motors' speed.
-- A load that's accepted sets the levels that it lists, and changes no other part of the mix. `curve` gives the mix's own levels, for any stretch of the song, and `heard` gives them with 0 wherever the fader is cut.
+- A snap takes every slider that isn't `touched` to the level that `curve` gives at the song position. It uses the frame before if the song has ended, or if a finger or a press has landed on any fader. It changes no slider's state, nor the motors' speed.
+- A load that's accepted sets the levels that it lists, and changes no other part of the mix. `curve` gives the mix's levels, within the end stops, and `heard` gives them with 0 wherever the fader is cut.
 - The stretches that `stop`, `locate` and `undo` report include every frame whose move or cut changed. That they're no wider is only tested.
-- After any command, a slider reads as `touched` just when a finger of the open pass had it in the latest frame. That the motors are off once a pass ends is only tested.
-- A refused command leaves the desk as it was, unless the reason is `too_far`. That's the only reason to refuse a stop, a jump within the song, or playing on within it.
+- After any command, a slider reads as `touched` just when a finger of the open pass had it in the latest frame played. That the motors are off once a pass ends is only tested.
+- A refused command changes nothing, unless the reason is `too_far`, which discards the pass. Once there's a song, that's the only reason to refuse a stop, a jump within the song, or playing on within it.
 - No request makes the server panic.
 
-The proofs start from a command that has been parsed, and end before its reply is worded. So these are only tested, by examples and by random sessions against plain models:
-- parsing requests, wording replies, and that each command calls the right part of the desk
+These are only tested, by examples and by random sessions against plain models:
+- parsing requests, wording replies, and that each command calls the right proved code
 - that a valid `load`, `group`, finger or press is accepted, and which reason a refusal gives
-- that `too_far` comes only when a setting is out of range
+- that `too_far` comes only when a fader is pushed further than the console can remember
 - that a slider under a finger takes the right path for its script
+- that saving and loading the curve of a fader that has never been in a group makes no difference to later passes
 
 test/largest.stet runs the largest song over a real socket. At that size the server needs about 560 MB, or 850 MB if every pass that can be undone changes every fader's cuts too. Playing the whole hour in one request, under 4,096 rides of every fader, takes about 4 seconds, or 10 with a waypoint in every frame, and other requests wait for it. Playing one frame takes about 1 ms, or 10 under a thousand blends of every fader. The whole hour under 4,096 `cutgroup`s of every fader takes about 0.2 seconds.
 
