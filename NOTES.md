@@ -1,12 +1,7 @@
 # Notes
 
 ## Open questions about the spec
-- Should `snap` move a slider that a finger is on? Its ticket says "every slider", but that would
-  break rule 1, which the ticket doesn't name. So it leaves a `touched` slider with its finger.
-- Should a press alone make `snap` use the latest frame played? Its ticket says so, since `undo` is
-  then refused, and so it does. I don't take that to break rule 8: the press only opens the pass, as
-  it does for `load` and `undo`. But where the mix has a move just at the song position, `snap` goes
-  to a different level than it would without the press.
+None.
 
 ## Rules that must always hold
 1. A motor never pushes against a touching finger, even for a `snap`.
@@ -31,8 +26,10 @@
 - A group keeps its balance from one pass to the next, since the console remembers how far past an
   end stop each of its faders was pushed. Trimming a pinned member back isn't heard until that
   excess is used up.
-- A fader that's in no group forgets its overshoot, so its joins are heard in full. The moves that a
-  trim flattens against a stop come back only by `undo`, and not by an opposite trim.
+- A fader that's in no group gains no overshoot from a finger, so its joins are heard in full. The
+  moves that a trim flattens against a stop come back only by `undo`, and not by an opposite trim.
+- A fader that leaves its group keeps its excess until `load` replaces it, so that the group can be
+  made again in balance. It's trimmed no further out.
 - A write on a member that's past an end stop starts out there, and blends back to there. So it's
   heard late and fades early, perhaps as a single step, and old moves that the stop was hiding can
   be heard in its blend.
@@ -42,6 +39,13 @@
 - A restarted client is told from a repeat only by its ids, so each client starts them from the
   clock. One that starts from 1 may be given an old client's port, and its reply.
 - A session doesn't outlive the server. The studio's software keeps the files.
+- `snap` leaves a `touched` slider with its finger. A press that has landed is enough to make it use
+  the latest frame played, which doesn't count against rule 8.
+- Every load empties the undo history.
+- `song` starts afresh even during a pass, and puts `motors` back to 10.
+- The latest 100 passes can be undone. Past 1,843,200 fader-frames a song keeps fewer, down to 4.
+- The server remembers the latest request of each of its 1,024 most recent senders. A repeat from a
+  sender that it has forgotten is carried out again.
 
 ### Cuts
 - In each frame a fader is cut or open, and a new song is all open. Cuts switch at once.
@@ -86,8 +90,7 @@
 - Only `ride` moves a group. A write, a trim or a load on a master changes the master alone.
 - A fader is in one group at most, and groups can't change while a ride or a `cutgroup` is
   scripted.
-- A trim can pass an end stop only if its fader is in a group when it lands. A fader that leaves its
-  group keeps any excess that it has, and is trimmed no further out.
+- A trim can pass an end stop only if its fader is in a group when it lands.
 - Level 0 isn't a cut: a ride upward raises a member that's at 0.
 - `curve` gives levels within the end stops, so loading it back forgets any excess beyond them.
   A revised stretch is reported even if only that excess changed.
@@ -96,9 +99,6 @@
   position stays where it was. That goes for a ride even where a write overrides it. No other
   refusal changes anything.
 - `load`, `loadcuts` and `undo` are refused from when a finger or a press lands until its pass ends.
-  Either load empties the undo history. A pass adds a step to it if it changes a move or a cut.
-- The latest 100 passes can be undone. Past 1,843,200 fader-frames a song keeps fewer, down to 4.
+- A pass adds a step to the undo history if it changes a move or a cut.
 - A pass has at most 4,096 fingers and presses together.
-- The server remembers the latest request of each of its 1,024 most recent senders. A repeat from a
-  sender that it has forgotten is carried out again.
 - A datagram that doesn't begin with an id gets no reply.

@@ -40,7 +40,7 @@ Time is counted in frames, nominally 100 a second. Faders are numbered from 0, a
 
 | Command | What it does |
 |-|-|
-| `song FADERS FRAMES` | Starts afresh, with up to 128 faders and 360,000 frames, all open and at level 0. |
+| `song FADERS FRAMES` | Starts afresh, with up to 128 faders and 360,000 frames, all open and at level 0. It does so even during a pass, which is lost with the old mix and its undo history, and it puts `motors` back to 10. |
 | `load FADER UNTIL FRAME:LEVEL…` | Replaces a curve from its first move up to UNTIL. Each level holds until the next move. |
 | `curve FADER FROM UNTIL` | Replies `NEXT FRAME:LEVEL…`, which `load` accepts. That's 500 moves at most, so if NEXT is before UNTIL, ask again from there. |
 | `loadcuts FADER FROM UNTIL FROM:UNTIL…` | Cuts (mutes) the listed stretches, which may be none, and opens the rest of that range. They come in order, and may meet. |

@@ -71,6 +71,15 @@ test "nothing works until a song is open" {
   expect studio.ask("curve 0 0 1") == "error no_song"
 }
 
+test "a new song starts afresh even during a pass, with the motors back at 10" {
+  var studio = studio_after(["motors 1", "trim 0 0 9 1 1:5", "play 20", "locate 0"])
+  studio.do(["trim 0 0 50 1 1:5", "play 10", "song 1 100"])
+  expect studio.ask("undo") == "error nothing_to_undo"
+  expect studio.ask("curve 0 0 100") == "ok 100 0:0"
+  studio.do(["load 0 100 0:500", "play 3"])
+  expect studio.ask("sliders") == "ok 3 30:driven"
+}
+
 // ## Playing
 
 test "a motor chases the mix at its own speed, and stops when it gets there" {
