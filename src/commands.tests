@@ -444,6 +444,23 @@ test "whatever groups have been made and dissolved, a ride moves the members tha
   }
 }
 
+// ## Saving and loading travel
+
+test "a group that's faded out, saved and loaded into a new song is ridden back in balance" {
+  var studio = studio_after(["song 2 100", "load 0 100 0:800", "load 1 100 0:300", "group 0 1"])
+  studio.do(["ride 0 49 100 1 50:-900", "play 100"])
+  expect studio.ask("stop") == "ok 0:50:100 1:50:100"
+  expect studio.ask("curve 1 0 100") == "ok 100 0:300 50:0"
+  expect studio.ask("travel 0 0 100") == "ok 100 0:800 50:-100"
+  expect studio.ask("travel 1 0 100") == "ok 100 0:300 50:-600"
+
+  studio.do(["song 2 100", "loadtravel 0 100 0:800 50:-100", "loadtravel 1 100 0:300 50:-600"])
+  studio.do(["group 0 1", "ride 0 49 100 1 50:+900", "play 100"])
+  expect studio.ask("stop") == "ok 0:50:100 1:50:100"
+  expect studio.ask("curve 0 0 100") == "ok 100 0:800"
+  expect studio.ask("curve 1 0 100") == "ok 100 0:300"
+}
+
 // ## Saving and loading cuts
 
 test "loaded cuts come back joined, and clipped to what was asked" {
