@@ -1,4 +1,6 @@
+import ./finger { Gesture }
 import ./press { Action }
+import ./units { Offset }
 
 type Studio { song: Desk? = none }
 
@@ -459,6 +461,46 @@ test "a group that's faded out, saved and loaded into a new song is ridden back 
   expect studio.ask("stop") == "ok 0:50:100 1:50:100"
   expect studio.ask("curve 0 0 100") == "ok 100 0:800"
   expect studio.ask("curve 1 0 100") == "ok 100 0:300"
+}
+
+type Track = Int where 0 <= it < 4
+type Span = Int where 1 <= it <= 30
+
+// A finger with one waypoint, for a studio from `studio_with_group`.
+data Stroke { gesture: Gesture, fader: Track, from: Span, legs: (Span, Span), goal: Offset }
+
+fn Stroke.command(self) -> Text {
+  fader = if @gesture is :ride { 0 } else { @fader }
+  goal = if @gesture is :write { @goal.abs() } else { @goal }
+  arrival = @from + @legs.0
+  "{@gesture.name} {fader} {@from} {arrival + @legs.1} 5 {arrival}:{goal}"
+}
+
+// Returns the replies to a whole pass, and then each fader's curve.
+fn Studio.replies_to_pass(edit self, strokes: [Stroke]) -> List<Text> {
+  commands = strokes.map(stroke => stroke.command())
+    + ["play 100", "locate 0"]
+    + List.filled_by(4, fader => "curve {fader} 0 100")
+  commands.map(command => @ask(command))
+}
+
+type Passes = List<List<Stroke>> where it.size <= 4
+
+test "a mix that's saved and loaded into a new song gives the same moves in every later pass" (
+  before: Passes,
+  after: Passes,
+) {
+  var studio = studio_with_group([]), restored = studio_after([])
+  for strokes in before { _ = studio.replies_to_pass(strokes) }
+  for fader in 0..4 {
+    page = studio.ask("curve {fader} 0 100").trim_prefix("ok ")
+    restored.do(["load {fader} {page}"])
+  }
+
+  restored.do(["group 0 1 2"])
+  for strokes in after {
+    expect restored.replies_to_pass(strokes) == studio.replies_to_pass(strokes)
+  }
 }
 
 // ## Saving and loading cuts

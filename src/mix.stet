@@ -185,6 +185,25 @@ pub fn Mix.page(
   Page { moves, until }
 }
 
+// A page of moves that's saved from one mix is accepted by any other of its size, and gives it the
+// same settings, however far past an end stop they are.
+pub fn saved_moves_load_again(
+  saved: Mix,
+  take other: Mix,
+  fader: Fader,
+  from: Frame,
+  until: Frame,
+  max_moves: Size,
+) -> ProofOnly<Bool> {
+  proved require other.has_shape_of(saved) and fader < saved.faders()
+  proved require from < until <= saved.length and max_moves > 0
+  claim succeeds and result
+
+  page = saved.page(fader, from, until, max_moves, :moves)
+  other.load(fader, page)
+  proof_only(every frame in from..page.until { other.at(fader, frame) == saved.at(fader, frame) })
+}
+
 // Records as much of a finger's passage and blend as lies in `from..until`.
 pub fn Mix.record(edit self, finger: Finger, from: Frame, until: Frame) {
   proved require until <= @length
