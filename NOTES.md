@@ -14,10 +14,12 @@ None.
 6. Undo gives me back exactly the moves and cuts that I had before the pass.
 7. A request that the network repeats is carried out only once.
 8. Cuts and moves never disturb each other. No press or `loadcuts` changes a level or a slider, and
-   no write, trim, ride or `load` changes a cut.
+   no write, trim, ride, `load` or `loadtravel` changes a cut.
 9. Saving a fader's cuts and loading them again gives exactly the same cuts.
 10. I get the same moves, cuts and revised stretches with or without a `snap`.
 11. A second `snap` straight after the first changes nothing.
+12. If I save with `travel`, load that into a new song and make the same groups, every later pass
+    gives the moves that it would have given without the save.
 
 ## Other rules
 ### Decided by the owner
@@ -28,8 +30,8 @@ None.
   excess is used up.
 - A fader that's in no group gains no overshoot from a finger, so its joins are heard in full. The
   moves that a trim flattens against a stop come back only by `undo`, and not by an opposite trim.
-- A fader that leaves its group keeps its excess until `load` replaces it, so that the group can be
-  made again in balance. It's trimmed no further out.
+- A fader that leaves its group keeps its excess until a load replaces it, so that the group can be
+  made again in balance. It's trimmed no further out, nor is one that `loadtravel` put there.
 - A write on a member that's past an end stop starts out there, and blends back to there. So it's
   heard late and fades early, perhaps as a single step, and old moves that the stop was hiding can
   be heard in its blend.
@@ -84,7 +86,7 @@ None.
 - Motors move only while the song plays, or for a `snap`. Sliders start at 0, and a jump, a load or
   an undo leaves them be.
 - A slider's state is that of the latest frame played. When a pass ends, every slider is `still`.
-- `curve`, `cuts` and `heard` show a pass that's still open as far as it has played.
+- `curve`, `travel`, `cuts` and `heard` show a pass that's still open as far as it has played.
 - A write on a member overrides its master's ride, and a trim on a member adds to it. A ride that
   lands once that write has lifted moves the member in full, even during the write's blend.
 - Only `ride` moves a group. A write, a trim or a load on a master changes the master alone.
@@ -92,13 +94,12 @@ None.
   scripted.
 - A trim can pass an end stop only if its fader is in a group when it lands.
 - Level 0 isn't a cut: a ride upward raises a member that's at 0.
-- `curve` gives levels within the end stops, so loading it back forgets any excess beyond them.
-  A revised stretch is reported even if only that excess changed.
+- A revised stretch is reported even if only the excess past an end stop changed.
 - A setting has to stay within -32,768 to 32,767. A pass that pushes one further is discarded whole,
   with `too_far`, along with its cuts and the fingers and presses that haven't landed. The song
   position stays where it was. That goes for a ride even where a write overrides it. No other
   refusal changes anything.
-- `load`, `loadcuts` and `undo` are refused from when a finger or a press lands until its pass ends.
+- Every load, and `undo`, is refused from when a finger or a press lands until its pass ends.
 - A pass adds a step to the undo history if it changes a move or a cut.
 - A pass has at most 4,096 fingers and presses together.
 - A datagram that doesn't begin with an id gets no reply.

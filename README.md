@@ -43,6 +43,8 @@ Time is counted in frames, nominally 100 a second. Faders are numbered from 0, a
 | `song FADERS FRAMES` | Starts afresh, with up to 128 faders and 360,000 frames, all open and at level 0. It does so even during a pass, which is lost with the old mix and its undo history, and it puts `motors` back to 10. |
 | `load FADER UNTIL FRAME:LEVEL…` | Replaces a curve from its first move up to UNTIL. Each level holds until the next move. |
 | `curve FADER FROM UNTIL` | Replies `NEXT FRAME:LEVEL…`, which `load` accepts. That's 500 moves at most, so if NEXT is before UNTIL, ask again from there. |
+| `travel FADER FROM UNTIL` | Replies as `curve` does, but gives each level as far past its end stop as it was pushed. |
+| `loadtravel FADER UNTIL FRAME:LEVEL…` | Works as `load` does, but takes levels from -32768 to 32767, and so a page from `travel`. The fader needn't be in a group. |
 | `loadcuts FADER FROM UNTIL FROM:UNTIL…` | Cuts (mutes) the listed stretches, which may be none, and opens the rest of that range. They come in order, and may meet. |
 | `cuts FADER FROM UNTIL` | Replies `NEXT FROM:UNTIL…` with the cut stretches in order, clipped to that range, and joined where they meet. That's 500 at most, and NEXT is the start of the first one left out, or else UNTIL. `loadcuts FADER FROM` accepts the reply. |
 | `heard FADER FROM UNTIL` | Replies as `curve` does, but with level 0 wherever the fader is cut. `curve` gives the moves under a cut. |
@@ -61,6 +63,8 @@ Time is counted in frames, nominally 100 a second. Faders are numbered from 0, a
 | `sliders` | Replies with the song position, and then `LEVEL:STATE` for each physical slider. The state is `still`, `driven` or `touched`. |
 | `snap` | Takes each slider straight to its level in the mix at the song position, without playing. A `touched` slider stays with its finger. |
 
+**Save a mix with `travel` and `cuts`,** and restore it with `loadtravel` and `loadcuts`. Keep a note of your groups too, and make them again with `group`. `curve` and `heard` leave out the travel past an end stop, so a group that's saved with them loses its balance there.
+
 A finger lands when the song plays through FROM, and starts from the earlier pass's level. It moves in straight lines through its waypoints, which come after FROM and no later than UNTIL, and rests after the last. It lifts at UNTIL, and its change fades out over the next BLEND frames (1 to 1,000).
 
 A press lands as a finger does, and is recorded as far as the song plays. It switches at once, and leaves the slider and the moves under it alone.
@@ -72,7 +76,7 @@ A fader that's in no group goes no further than its end stops, so a trim that me
 ## What's proved
 The numbers are those of the rules in NOTES.md. Every proof starts from a parsed command, and ends before its reply is worded. What's only tested is named with its rule, or in the last list.
 
-Rules 4 and 5 count a group's travel past the end stops, which isn't heard and which `curve` doesn't save. So saving and loading a group that's past a stop loses its balance there.
+Rules 4 and 5 count a group's travel past the end stops, which isn't heard, and which only `travel` shows. What's said of `load` goes for `loadtravel` too.
 
 1. **Motors yield.** A slider's motor is off while a finger is on it, even for a `snap`. Where the slider goes then depends only on the finger's script and on where the finger found it.
 2. **Lag isn't recorded.** The sliders' places and the motors' speed make no difference to the mix, or to any reply except that to `sliders`.
@@ -95,10 +99,11 @@ Rules 4 and 5 count a group's travel past the end stops, which isn't heard and w
 9. **Saved cuts load again exactly.** A page from `cuts` lists just the frames that are cut, in order and joined. It ends early only when it's full, at the start of the next cut. Loading it into any song of that size gives the same cuts in its range, and changes no others. That a full page fits in a request, and that only an open pass gets it refused, are only tested.
 10. **A snap isn't recorded.** It leaves the mix, the song position, the open pass, its scripts and the undo history as they were. So by rule 2, it affects no later reply except that to `sliders`.
 11. **A second snap changes nothing,** straight after the first.
+12. **Saved travel loads again exactly.** Any song of that size takes a page from `travel`, and then has the same settings in its range, however far past an end stop. That later passes then give the same moves, that a full page fits in a request, and that only an open pass gets it refused, are only tested.
 
 These are proved too:
 - A snap takes every slider that isn't `touched` to the level that `curve` gives at the song position. It uses the frame before if the song has ended, or if a finger or a press has landed on any fader. It changes no slider's state, nor the motors' speed.
-- A load that's accepted sets the levels that it lists, and changes no other part of the mix. `curve` gives the mix's levels, within the end stops, and `heard` gives them with 0 wherever the fader is cut.
+- A load that's accepted sets the levels that it lists, and changes no other part of the mix. `travel` gives the mix's levels, `curve` gives them within the end stops, and `heard` gives those with 0 wherever the fader is cut.
 - The stretches that `stop`, `locate` and `undo` report include every frame whose move or cut changed. That they're no wider is only tested.
 - After any command, a slider reads as `touched` just when a finger of the open pass had it in the latest frame played. That the motors are off once a pass ends is only tested.
 - A refused command changes nothing, unless the reason is `too_far`, which discards the pass. Once there's a song, that's the only reason to refuse a stop, a jump within the song, or playing on within it.
@@ -109,7 +114,7 @@ These are only tested, by examples and by random sessions against plain models:
 - that a valid `load`, `group`, finger or press is accepted, and which reason a refusal gives
 - that `too_far` comes only when a fader is pushed further than the console can remember
 - that a slider under a finger takes the right path for its script
-- that saving and loading the curve of a fader that has never been in a group makes no difference to later passes
+- that saving and loading the curve of a fader that has never been past an end stop makes no difference to later passes
 
 test/largest.stet runs the largest song over a real socket. At that size the server needs about 560 MB, or 850 MB if every pass that can be undone changes every fader's cuts too. Playing the whole hour in one request, under 4,096 rides of every fader, takes about 4 seconds, or 10 with a waypoint in every frame, and other requests wait for it. Playing one frame takes about 1 ms, or 10 under a thousand blends of every fader. The whole hour under 4,096 `cutgroup`s of every fader takes about 0.2 seconds.
 

@@ -4,7 +4,7 @@ import ./mix { Page, Stretch }
 import ./protocol { Command, Request }
 import ./refusal { Refusal }
 
-// A page of this many is small enough to be sent back in a `load` or a `loadcuts`.
+// A page of this many is small enough to be sent back in a `load`, a `loadtravel` or a `loadcuts`.
 const moves_per_page = 500
 const cuts_per_page = 500
 
@@ -39,6 +39,8 @@ fn run(edit song: Desk?, command: Command) -> List<Text> fails Refusal {
       list_moves(opened(edit song).recorder.mix.page(fader, from, until, moves_per_page, :moves))
     :heard(fader, from, until) =>
       list_moves(opened(edit song).recorder.mix.page(fader, from, until, moves_per_page, :heard))
+    :travel(fader, from, until) =>
+      list_moves(opened(edit song).recorder.mix.page(fader, from, until, moves_per_page, :travel))
     :load_cuts(fader, page) => {
       opened(edit song).recorder.load_cuts(fader, page)
       []

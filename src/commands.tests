@@ -51,15 +51,18 @@ test "a long curve comes in pages that can be loaded again" {
 }
 
 test "a bad load is refused, and changes nothing" {
+  load = each("load", "loadtravel")
   (command, reason) = each(
-    ("load 4 100 0:1", "no_such_fader"),
-    ("load 0 101 0:1", "past_end"),
-    ("load 0 100 0:1 9:2 9:3", "out_of_order"),
-    ("load 0 50 0:1 50:2", "out_of_order"),
+    ("{load} 4 100 0:1", "no_such_fader"),
+    ("{load} 0 101 0:1", "past_end"),
+    ("{load} 0 100 0:1 9:2 9:3", "out_of_order"),
+    ("{load} 0 50 0:1 50:2", "out_of_order"),
     ("load 0 100 0:1 5:1024", "bad_arguments"),
-    ("load 0 100 0:1 5", "bad_arguments"),
-    ("load 0 100", "bad_arguments"),
-    ("load 0 100 0:1{" ".repeat(8192)}", "too_large"),
+    ("load 0 100 0:1 5:-1", "bad_arguments"),
+    ("{load} 0 100 0:1 5", "bad_arguments"),
+    ("{load} 0 100", "bad_arguments"),
+    ("{load} 0", "bad_arguments"),
+    ("{load} 0 100 0:1{" ".repeat(8192)}", "too_large"),
     ("song 129 100", "bad_arguments"),
     ("lode 0 100 0:1", "unknown_command"),
   )
@@ -277,7 +280,8 @@ test "a pass that changes nothing isn't a step to undo" {
 }
 
 test "an undo doesn't go back past a load" {
-  var studio = studio_after(["trim 0 10 20 1 11:50", "play 50", "stop", "load 1 100 0:9"])
+  var studio = studio_after(["trim 0 10 20 1 11:50", "play 50", "stop"])
+  studio.do(["{each("load", "loadtravel")} 1 100 0:9"])
   expect studio.ask("undo") == "error nothing_to_undo"
 }
 
@@ -463,6 +467,40 @@ test "a group that's faded out, saved and loaded into a new song is ridden back 
   expect studio.ask("curve 1 0 100") == "ok 100 0:300"
 }
 
+test "travel goes to the limits of a setting, under a cut, and on a fader in no group" {
+  var studio = studio_after(["song 1 100", "loadcuts 0 0 100 5:15"])
+  studio.do(["loadtravel 0 100 0:32767 10:1024 20:-32768 30:7"])
+  expect studio.ask("travel 0 5 100") == "ok 100 5:32767 10:1024 20:-32768 30:7"
+  expect studio.ask("curve 0 0 100") == "ok 100 0:1023 20:0 30:7"
+  expect studio.ask("heard 0 0 100") == "ok 100 0:1023 5:0 15:1023 20:0 30:7"
+  expect studio.ask("cuts 0 0 100") == "ok 100 5:15"
+  for command in ["loadtravel 0 100 0:32768", "loadtravel 0 100 0:-32769", "load 0 100 0:1024"] {
+    expect studio.ask(command) == "error bad_arguments"
+  }
+
+  expect studio.ask("travel 1 0 100") == "error no_such_fader"
+  studio.do(["cut 0 0 5", "play 1"])
+  expect studio.ask("loadtravel 0 100 0:5") == "error recording"
+}
+
+test "the longest page of travel can be loaded again" {
+  var studio = studio_after(["song 128 360000"])
+  moves = List.filled_by(501, i => "{359_000 + i}:{-32_768 + i % 2}")
+  studio.do(["loadtravel 127 360000 {moves.join(" ")}"])
+
+  page = "359500 {moves[..500].join(" ")}"
+  expect studio.ask("travel 127 359000 360000") == "ok {page}"
+  expect studio.ask("travel 127 359500 360000") == "ok 360000 359500:-32768"
+  studio.do(["loadtravel 126 {page}"])
+  expect studio.ask("travel 126 359000 359500") == "ok {page}"
+}
+
+test "a load replaces the excess in just the stretch that it covers" {
+  var studio =
+    studio_after(["loadtravel 0 100 0:2000", "{each("load", "loadtravel")} 0 40 20:1023"])
+  expect studio.ask("travel 0 0 100") == "ok 100 0:2000 20:1023 40:2000"
+}
+
 type Track = Int where 0 <= it < 4
 type Span = Int where 1 <= it <= 30
 
@@ -493,8 +531,8 @@ test "a mix that's saved and loaded into a new song gives the same moves in ever
   var studio = studio_with_group([]), restored = studio_after([])
   for strokes in before { _ = studio.replies_to_pass(strokes) }
   for fader in 0..4 {
-    page = studio.ask("curve {fader} 0 100").trim_prefix("ok ")
-    restored.do(["load {fader} {page}"])
+    page = studio.ask("travel {fader} 0 100").trim_prefix("ok ")
+    restored.do(["loadtravel {fader} {page}"])
   }
 
   restored.do(["group 0 1 2"])
@@ -586,7 +624,7 @@ test "what's heard comes in pages of 500 moves" {
   expect studio.ask("heard 0 500 600") == "ok 600 {moves[500..].join(" ")}"
 }
 
-test "heard refuses what curve does" {
+test "heard and travel refuse what curve does" {
   (arguments, reason) = each(
     ("4 0 100", "no_such_fader"),
     ("0 0 101", "past_end"),
@@ -594,7 +632,7 @@ test "heard refuses what curve does" {
     ("0 20", "bad_arguments"),
   )
   var studio = studio_after([])
-  expect studio.ask("{each("curve", "heard")} {arguments}") == "error {reason}"
+  expect studio.ask("{each("curve", "heard", "travel")} {arguments}") == "error {reason}"
 }
 
 // ## Pressing the switch
@@ -865,7 +903,7 @@ test "whatever is sent, the reply is a line that says ok or error" (
 ) {
   names = "song load curve play locate stop undo group write trim ride motors sliders".words()
       .list()
-    + "loadcuts cuts heard cut uncut cutgroup snap".words().list()
+    + "loadcuts cuts heard cut uncut cutgroup snap travel loadtravel".words().list()
   var studio = studio_with_group([])
   for (name, words) in requests {
     arguments = words.map(word => match word {

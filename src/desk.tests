@@ -3,7 +3,7 @@ import ./finger { Finger, Gesture, Waypoint }
 import ./mix { Move, Page, Stretch }
 import ./press { Action, Press }
 import ./slider { Motion }
-import ./units { Level, Offset }
+import ./units { Level, Offset, Setting }
 
 // The desk is small, so that fingers often meet. Fader 0 is the master of fader 1, and fader 2 is
 // in no group.
@@ -86,7 +86,7 @@ fn desk_for(session: Session, speed: Speed) -> Desk {
   desk.motor_speed = speed
   desk.recorder.group(0, [1])
   for (fader, at, level) in session.moves {
-    desk.recorder.load(fader, Page { moves: [Move { at, level }], until: length })
+    desk.recorder.load(fader, Page { moves: [Move { at, level: Setting(level) }], until: length })
   }
 
   desk

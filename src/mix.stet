@@ -7,14 +7,17 @@ import ./press { Press }
 import ./refusal { Refusal }
 import ./units { Fader, FaderCount, Frame, Level, Setting, SongLength, level_of, max_faders }
 
-// The slider is at `level` from the frame `at` until its next move.
-pub data Move { at: Frame, level: Level }
+// The fader is at `level`, which may be past an end stop, from the frame `at` until its next move.
+pub data Move { at: Frame, level: Setting }
 
 // The moves that make up a curve, from the first one's frame to just before `until`.
 pub data Page { moves: List<Move>, until: Frame }
 
-// Whether a page shows the moves under a cut, or the silence that's heard there.
-pub type View = moves | heard
+// What a page shows of a curve.
+pub type View =
+  | travel  // All that the console remembers, as far past the end stops as it goes.
+  | moves   // That, within the end stops.
+  | heard   // That, with silence under each cut.
 
 // A stretch of the song, on one fader.
 pub data Stretch { fader: Size, from: Size, until: Size }
@@ -76,9 +79,13 @@ pub spec fn Mix.sounds_like(self, fader: Fader, page: Page, view: View) -> Bool 
 spec fn Mix.curve_in(self, view: View, fader: Fader) -> [Setting] {
   curve = @curves.get(fader) else return []
   match view {
-    :moves => curve.value
-    :heard => range_list(0, @length)
-      .map(frame => if @cut_at(fader, frame) { Setting(0) } else { curve.value[frame] })
+    :travel => curve.value
+    :moves => curve.value.map(setting => setting.clamp(0, 1023))
+    :heard => range_list(0, @length).map(frame => if @cut_at(fader, frame) {
+      Setting(0)
+    } else {
+      curve.value[frame].clamp(0, 1023)
+    })
   }
 }
 
@@ -89,13 +96,12 @@ spec fn describes(moves: [Move], until: Int, curve: [Setting]) -> Bool {
 }
 
 spec fn is_held(curve: [Setting], move: Move, until: Int) -> Bool {
-  move.at < until <= curve.size
-    and every frame in move.at..until { Int(curve[frame]).clamp(0, 1023) == move.level }
+  move.at < until <= curve.size and every frame in move.at..until { curve[frame] == move.level }
 }
 
-// Whether a fader now sounds like a page, and the cuts and all the other moves are as they were.
+// Whether a fader now has a page's settings, and the cuts and all the other moves are as they were.
 pub spec fn Mix.has_loaded(self, before: Mix, fader: Fader, page: Page) -> Bool {
-  @sounds_like(fader, page, :moves)
+  @sounds_like(fader, page, :travel)
     and @switches == before.switches
     and every other in 0..@faders() {
       every frame in 0..@length {
@@ -135,7 +141,7 @@ pub fn Mix.load(edit self, fader: Fader, page: Page) {
     for index, move in page.moves {
       invariant every done in 0..index { is_held(curve, page.moves[done], page.end_of_move(done)) }
 
-      for frame in move.at..page.end_of_move(index) { curve[frame] = Setting(move.level) }
+      for frame in move.at..page.end_of_move(index) { curve[frame] = move.level }
     }
   })
 }
@@ -176,7 +182,12 @@ pub fn Mix.page(
     invariant describes(moves, at, @curve_in(view, fader))
     invariant if at == from { moves.is_empty() } else { moves.first()?.at == from }
 
-    level: Level = if view is :heard and @is_cut(fader, at) { 0 } else { @level(fader, at) }
+    level: Setting = match view {
+      :travel => @setting(fader, at)
+      :heard if @is_cut(fader, at) => 0
+      :moves | :heard => Setting(@level(fader, at))
+    }
+
     if moves.last()?.level == level { continue }
     if moves.size == max_moves { return Page { moves, until: at } }
     moves.push(Move { at, level })
@@ -185,7 +196,7 @@ pub fn Mix.page(
   Page { moves, until }
 }
 
-// A page of moves that's saved from one mix is accepted by any other of its size, and gives it the
+// A page of travel that's saved from one mix is accepted by any other of its size, and gives it the
 // same settings, however far past an end stop they are.
 pub fn saved_moves_load_again(
   saved: Mix,
@@ -199,9 +210,19 @@ pub fn saved_moves_load_again(
   proved require from < until <= saved.length and max_moves > 0
   claim succeeds and result
 
-  page = saved.page(fader, from, until, max_moves, :moves)
+  page = saved.page(fader, from, until, max_moves, :travel)
   other.load(fader, page)
+  proof pages_leave_no_gap(page, 0, saved.curve_in(:travel, fader), other.curve_in(:travel, fader))
   proof_only(every frame in from..page.until { other.at(fader, frame) == saved.at(fader, frame) })
+}
+
+// Two curves that a page describes are the same, from any of its moves to its end.
+proof fn pages_leave_no_gap(page: Page, index: Size, one: [Setting], other: [Setting]) {
+  require index < page.moves.size and page.until <= one.size and page.until <= other.size
+  require describes(page.moves, page.until, one) and describes(page.moves, page.until, other)
+  claim every frame in page.moves[index].at..page.until { one[frame] == other[frame] }
+
+  if index + 1 < page.moves.size { pages_leave_no_gap(page, index + 1, one, other) }
 }
 
 // Records as much of a finger's passage and blend as lies in `from..until`.

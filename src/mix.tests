@@ -6,7 +6,7 @@ test "a curve that's read in pages of any size, and loaded again, has the same l
 ) {
   var levels: List<Level> = [7], moves: List<Move> = [Move { at: 0, level: 7 }]
   for (frames, level) in holds {
-    moves.push(Move { at: levels.size, level })
+    moves.push(Move { at: levels.size, level: Setting(level) })
     levels.grow_by(frames, level)
   }
 

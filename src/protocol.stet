@@ -3,7 +3,7 @@ import ./finger { Finger, Gesture, Waypoint }
 import ./mix { Cut, CutPage, Move, Page }
 import ./press { Action, Press }
 import ./refusal { Refusal }
-import ./units { Blend, Fader, FaderCount, Frame, Level, Offset, SongLength, Speed }
+import ./units { Blend, Fader, FaderCount, Frame, Level, Offset, Setting, SongLength, Speed }
 
 const max_request_size = 8192
 
@@ -15,6 +15,7 @@ pub type Command =
   | load(fader: Fader, page: Page)
   | curve(fader: Fader, from: Frame, until: Frame)
   | heard(fader: Fader, from: Frame, until: Frame)
+  | travel(fader: Fader, from: Frame, until: Frame)
   | load_cuts(fader: Fader, page: CutPage)
   | cuts(fader: Fader, from: Frame, until: Frame)
   | play(until: Frame)
@@ -47,10 +48,16 @@ pub fn parse_command(text: [u8]) -> Command fails Refusal {
       moves: words[3..].map(parse_move),
       until: parse_frame(until),
     })
+    ["loadtravel", fader, until, ..] => :load(parse_fader(fader), Page {
+      moves: words[3..].map(parse_travel),
+      until: parse_frame(until),
+    })
     ["curve", fader, from, until] =>
       :curve(parse_fader(fader), parse_frame(from), parse_frame(until))
     ["heard", fader, from, until] =>
       :heard(parse_fader(fader), parse_frame(from), parse_frame(until))
+    ["travel", fader, from, until] =>
+      :travel(parse_fader(fader), parse_frame(from), parse_frame(until))
     ["loadcuts", fader, from, until, ..] => :load_cuts(parse_fader(fader), CutPage {
       from: parse_frame(from),
       until: parse_frame(until),
@@ -75,7 +82,7 @@ pub fn parse_command(text: [u8]) -> Command fails Refusal {
 
 fn is_command(name: Str) -> Bool {
   name is "song" | "load" | "curve" | "play" | "locate" | "stop" | "undo" | "group" | "motors"
-    | "sliders" | "loadcuts" | "cuts" | "heard" | "snap"
+    | "sliders" | "loadcuts" | "cuts" | "heard" | "snap" | "travel" | "loadtravel"
 }
 
 fn parse_number(word: Str) -> Int { word.to_int() else fail Refusal.bad_arguments }
@@ -92,7 +99,13 @@ fn parse_pair(word: Str) -> (Frame, Int) {
 
 fn parse_move(word: Str) -> Move {
   (at, level) = parse_pair(word)
-  Move { at, level: Level.of(level) else fail Refusal.bad_arguments }
+  Move { at, level: Setting(Level.of(level) else fail Refusal.bad_arguments) }
+}
+
+// Reads a move that may be past an end stop.
+fn parse_travel(word: Str) -> Move {
+  (at, level) = parse_pair(word)
+  Move { at, level: Setting.of(level) else fail Refusal.bad_arguments }
 }
 
 fn parse_cut(word: Str) -> Cut {

@@ -15,6 +15,7 @@ test "each number in a request reaches its own place in the command" (
   expect parse_command("curve {fader} {first} {second}") == :curve(fader, first, second)
   expect parse_command("cuts {fader} {first} {second}") == :cuts(fader, first, second)
   expect parse_command("heard {fader} {first} {second}") == :heard(fader, first, second)
+  expect parse_command("travel {fader} {first} {second}") == :travel(fader, first, second)
   expect parse_command("play {first}") == :play(first)
   expect parse_command("locate {first}") == :locate(first)
   expect parse_command("motors {speed}") == :motors(speed)
@@ -25,8 +26,18 @@ test "a group has every member that was named" (master: Fader, members: Few<Fade
     == :group(master, members)
 }
 
-test "a load has every move that was sent" (fader: Fader, until: Frame, moves: Few<Move>) {
+test "a load has every move that was sent" (
+  fader: Fader,
+  until: Frame,
+  levels: Few<(Frame, Level)>,
+) {
+  moves = levels.map(((at, level)) => Move { at, level: Setting(level) })
   text = "load {fader} {until} {moves.map(move => "{move.at}:{move.level}").join(" ")}"
+  expect parse_command(text) == :load(fader, Page { moves, until })
+}
+
+test "a loadtravel has every move that was sent" (fader: Fader, until: Frame, moves: Few<Move>) {
+  text = "loadtravel {fader} {until} {moves.map(move => "{move.at}:{move.level}").join(" ")}"
   expect parse_command(text) == :load(fader, Page { moves, until })
 }
 

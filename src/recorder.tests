@@ -3,7 +3,7 @@
 // The fingers are slow, so that an honest move is a few levels a frame, and a jump stands out.
 import ./finger { Gesture, Waypoint }
 import ./mix { Move }
-import ./units { Level, Offset }
+import ./units { Level, Offset, Setting }
 
 const beat = 100  // Frames.
 const length = 12 * beat
@@ -73,8 +73,8 @@ test "no join has a jump, even one that an end stop hides until the group is rid
   passes: Passes,
 ) {
   var recorder = Recorder(2, length)
-  recorder.load(0, Page { moves: [Move { at: 0, level: levels.0 }], until: length })
-  recorder.load(1, Page { moves: [Move { at: 0, level: levels.1 }], until: length })
+  recorder.load(0, Page { moves: [Move { at: 0, level: Setting(levels.0) }], until: length })
+  recorder.load(1, Page { moves: [Move { at: 0, level: Setting(levels.1) }], until: length })
   recorder.group(0, [1])
   recorder.shift_group(push)
 
