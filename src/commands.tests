@@ -347,6 +347,28 @@ test "a trim goes past an end stop only if its fader is in a group when it lands
   expect studio.ask("curve 1 11 41") == "ok 41 11:{level}"
 }
 
+test "a fader that's grouped during a trim keeps it, when it's ridden into a stop and back" {
+  (level, trim, ride, pushed) = each((200, -100, -300, -200), (800, 100, 300, 1200))
+  var studio = studio_after(["song 2 100", "load 0 100 0:600", "load 1 100 0:{level}"])
+  studio.do(["trim 1 0 100 1 1:{trim}", "play 10", "group 0 1"])
+  studio.do(["ride 0 20 60 1 21:{ride}", "play 100"])
+  expect studio.ask("locate 0") == "ok 0:21:61 1:1:100"
+  expect studio.ask("travel 1 0 100")
+    == "ok 100 0:{level} 1:{level + trim} 21:{pushed} 61:{level + trim}"
+
+  studio.do(["ride 0 20 60 1 21:{-ride}", "play 100"])
+  expect studio.ask("stop") == "ok 0:21:61 1:21:61"
+  expect studio.ask("curve 1 0 100") == "ok 100 0:{level} 1:{level + trim}"
+}
+
+test "a fader that's grouped during a trim that has met a stop is ridden in full from there" {
+  var studio = studio_after(["song 2 100", "load 0 100 0:600", "load 1 100 0:200"])
+  studio.do(["trim 1 0 100 1 1:-300", "play 10", "group 0 1", "ride 0 20 60 1 21:+300", "play 100"])
+  expect studio.ask("stop") == "ok 0:21:61 1:1:100"
+  expect studio.ask("curve 0 0 100") == "ok 100 0:600 21:900 61:600"
+  expect studio.ask("travel 1 0 100") == "ok 100 0:200 1:0 21:300 61:0"
+}
+
 test "a fader that leaves its group past an end stop is trimmed back in, but no further out" {
   var studio = studio_with_group(["ride 0 0 100 1 1:+100", "play 100", "locate 0", "group 0"])
   studio.do(["trim 1 10 40 1 11:+300", "play 100"])
