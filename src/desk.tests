@@ -5,8 +5,8 @@ import ./press { Action, Press }
 import ./slider { Motion }
 import ./units { Level, Offset, Setting }
 
-// The desk is small, so that fingers often meet. Fader 0 is the master of fader 1, and fader 2 is
-// in no group.
+// The desk is small, so that fingers often meet. Fader 0 is the master of fader 1, except early in
+// some passes, and fader 2 is in no group.
 const faders = 3
 const loner = 2
 const length = 40
@@ -17,6 +17,9 @@ type Gap = Int where 1 <= it <= 6
 
 // There are none after most passes, so that a history builds up.
 type Undos = Int where -3 <= it <= 3
+
+// How many of a pass's legs are played before the group is made. Most often that's none.
+type LegsApart = Int where -3 <= it <= 2
 
 data Touch {
   gesture: Gesture,
@@ -32,7 +35,7 @@ data Tap { action: Action, fader: Strip, wait: Gap, held: (Gap, Gap) }
 // Fingers and presses are scripted before each stretch is played, and so also while others are
 // down. A snap may come between the scripting and the playing, and after a pass and its undos.
 data Leg { touches: List<Touch>, taps: List<Tap>, has_snap: Bool, frames: Gap }
-data Pass { start: Instant, legs: List<Leg>, undos: Undos, has_snap: Bool }
+data Pass { start: Instant, legs: List<Leg>, legs_apart: LegsApart, undos: Undos, has_snap: Bool }
 data Session { moves: List<(Strip, Instant, Level)>, passes: List<Pass> }
 
 data Script {
@@ -121,6 +124,8 @@ type Model {
   scripts: List<Script> = [],
   piles: List<List<Script>> = List.filled(faders, []),
   found: Map<(Int, Int), Int> = Map(),  // By a script's fader and first frame.
+  is_grouped: Bool = true,
+  landed_alone: List<(Int, Int)> = [],  // Likewise.
   sliders: List<Int> = List.filled(faders, 0),
   motions: List<Motion> = List.filled(faders, :still),
   grabbed_at: List<Int> = List.filled(faders, 0),
@@ -146,6 +151,7 @@ fn Model.try_script(edit self, script: Script) -> Bool {
       and max(other.from, script.from) < min(other.until, script.until)
   )
   if is_taken or script.until > length { return false }
+  if script.gesture is :ride and not @is_grouped { return false }
   @scripts.push(script)
   true
 }
@@ -157,6 +163,7 @@ fn Model.try_press(edit self, press: Press) -> Bool {
       and max(other.from, press.from) < min(other.until, press.until)
   )
   if is_taken or press.until > length { return false }
+  if press.action is :cutgroup and not @is_grouped { return false }
   presses.push(press)
   true
 }
@@ -178,6 +185,7 @@ fn Model.switch(edit self, frame: Int) {
 // A finger starts from all that's there already, but a ride slips under a finger on a member.
 fn Model.land(edit self, frame: Int) {
   for script in @scripts.filter(script => script.from == frame) {
+    if script.fader == loner or not @is_grouped { @landed_alone.push((script.fader, frame)) }
     for fader, edit pile in @piles {
       if not script.moves(fader) { continue }
       holder = pile.find_where(other => other.fader == fader and other.is_down(frame))
@@ -188,6 +196,7 @@ fn Model.land(edit self, frame: Int) {
 
 fn Model.record(edit self, frame: Int) {
   for fader, pile in @piles {
+    var ridden = 0
     for script in pile {
       earlier = @curves[fader][frame]
       var change = script.value(0, frame)
@@ -195,12 +204,15 @@ fn Model.record(edit self, frame: Int) {
         if frame == script.from { @found[(fader, script.from)] = earlier }
         found = @found.get((fader, script.from)) else panic("it has landed")
         change = script.value(found, frame) - earlier
-      } else if fader == loner {
-        change = (earlier + change).clamp(0, 1023) - earlier
+      } else if @landed_alone.has((script.fader, script.from)) {
+        // It goes as far as it would with no ride, and never further past an end stop.
+        unridden = earlier - ridden
+        change = (unridden + change).clamp(min(unridden, 0), max(unridden, 1023)) - unridden
       }
 
       share = (script.until + script.blend - frame).clamp(0, script.blend)
       @curves[fader][frame] += change * share / script.blend
+      if script.gesture is :ride { ridden += change * share / script.blend }
     }
   }
 }
@@ -246,6 +258,7 @@ fn Model.stop(edit self, position: Int) {
   for frame in position..length { @record(frame) }
   @piles = List.filled(faders, [])
   @scripts.clear()
+  @landed_alone.clear()
   @own_presses.clear()
   @group_presses.clear()
   @motions = List.filled(faders, :still)
@@ -293,7 +306,12 @@ fn play_on_both(session: Session, speed: Speed) -> List<List<Int>> {
   for pass in session.passes.first_items(6) {
     before = model.version()
     _ = desk.locate(pass.start / 2)
-    for leg in pass.legs {
+    for index, leg in pass.legs {
+      if index == 0 or index == pass.legs_apart {
+        model.is_grouped = index >= pass.legs_apart
+        desk.recorder.group(0, if model.is_grouped { [1] } else { [] })
+      }
+
       from = desk.recorder.position
       for touch in leg.touches {
         script = touch.script(from)
@@ -392,6 +410,51 @@ test "a finger starts from what the others left, and moves as fast as its script
             without[fader][frame] + script.value(0, frame)
           }
       }
+    }
+  }
+}
+
+// This needs no model either. It compares a pass with the same pass less its rides, and fader 2,
+// which no finger touches, shows how far they go.
+test "a ride moves each member as far as its master, trimmed or not, whenever the group was made" (
+  moves: List<(Strip, Instant, Level)>,
+  was_grouped: Bool,
+  legs: (Gap, Gap, Instant),
+  touches: List<(Gap, Touch)>,
+  rides: List<(Gap, Touch)>,
+) {
+  var unridden = desk_for(Session { moves, passes: [] }, 1), writes = List<Script>()
+  for (start, touch) in touches {
+    gesture: Gesture = if touch.gesture is :write { :write } else { :trim }
+    script = Touch { ..touch, gesture, fader: min(touch.fader, 1) }.script(2 * start - 2)
+    if unridden.try_script(script) and script.gesture is :write { writes.push(script) }
+  }
+
+  if not was_grouped { unridden.recorder.group(0, []) }
+  grouped_at = legs.0 + legs.1 - 2
+  unridden.play(grouped_at)
+  unridden.recorder.group(0, [1, 2])
+
+  var ridden = copy unridden
+  for (wait, touch) in rides {
+    _ = ridden.try_script(Touch { ..touch, gesture: :ride }.script(grouped_at + wait - 1))
+  }
+
+  stop_at = max(length - legs.2, grouped_at)
+  ridden.play(stop_at)
+  unridden.play(stop_at)
+  _ = (ridden.stop(), unridden.stop())
+
+  (after, before) = (ridden.curves(), unridden.curves())
+  for fader in 0..2 {
+    for frame in 0..length {
+      is_written = writes.any(
+        write => write.fader == fader
+          and grouped_at < write.until
+          and write.from <= frame < write.until + write.blend
+      )
+      expect is_written
+        or after[fader][frame] - before[fader][frame] == after[2][frame] - before[2][frame]
     }
   }
 }

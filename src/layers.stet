@@ -52,3 +52,30 @@ proof fn idle_fingers_add_nothing(
     idle_fingers_add_nothing(fingers[..fingers.size - 1], first, earlier, fader, frame)
   }
 }
+
+// Rides move a member just as far as they move its master, from wherever its other fingers would
+// have left it. Only a write that hadn't lifted when one of them landed can prevent that.
+pub proof fn rides_add_in_full(
+  recorder: Recorder,
+  master: Fader,
+  fader: Fader,
+  earlier: Int,
+  frame: Frame,
+) {
+  require recorder.groups.leads(master, fader)
+  require not is_overridden(recorder.fingers, fader, frame)
+
+  spec rides = recorder.fingers.filter(finger => finger.gesture is :ride)
+  spec others = recorder.fingers.filter(finger => finger.gesture is not :ride)
+  claim layered(recorder.fingers, earlier, fader, frame)
+    == layered(others, earlier, fader, frame) + layered(rides, 0, master, frame)
+}
+
+// Whether a fader and frame have both a ride, and a write that hadn't lifted when that landed.
+pub spec fn is_overridden(fingers: [Finger], fader: Fader, frame: Frame) -> Bool {
+  any write in fingers {
+    write.gesture is :write and write.reaches(fader, frame) and any ride in fingers {
+      ride.gesture is :ride and ride.reaches(fader, frame) and ride.from < write.until
+    }
+  }
+}
