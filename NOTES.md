@@ -20,6 +20,8 @@ None.
 11. A second `snap` straight after the first changes nothing.
 12. If I save with `travel`, load that into a new song and make the same groups, every later pass
     gives the moves that it would have given without the save.
+13. A ride moves each member as far as its master, trimmed or not, whenever the group was made. Only
+    a write overrides it.
 
 ## Other rules
 ### Decided by the owner
@@ -92,7 +94,8 @@ None.
 - Only `ride` moves a group. A write, a trim or a load on a master changes the master alone.
 - A fader is in one group at most, and groups can't change while a ride or a `cutgroup` is
   scripted.
-- A trim can pass an end stop only if its fader is in a group when it lands.
+- A trim can pass an end stop only if its fader is in a group when it lands. If the fader joins one
+  later, the trim goes just as far as it would with no ride, and a ride adds to that in full.
 - Level 0 isn't a cut: a ride upward raises a member that's at 0.
 - A revised stretch is reported even if only the excess past an end stop changed.
 - A setting has to stay within -32,768 to 32,767. A pass that pushes one further is discarded whole,

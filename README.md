@@ -71,7 +71,7 @@ A press lands as a finger does, and is recorded as far as the song plays. It swi
 
 A jump, a load or an undo leaves the sliders where they are, so follow it with `snap` to see the balance. That uses the level that `curve` gives, whatever the motors' speed. At the end of the song, or once a finger or a press of the pass has landed, it uses the frame before the song position.
 
-A fader that's in no group goes no further than its end stops, so a trim that meets one blends back from there. But one in a group that a trim or a ride has pushed past a stop remembers how far, and that's where a later finger starts from and fades back to. You only hear the part of each line that's within the end stops. So a write to 300 on a member that's 600 below the stop is silent for two thirds of its way up, and of its blend. In return, a ride that brings the group back uncovers the rest of those lines, and no step. A fader that leaves its group still remembers how far it was pushed, until its curve is loaded again. NOTES.md has the finer rules.
+A fader that's in no group goes no further than its end stops, so a trim that meets one blends back from there. If it's grouped during that trim, the stops still limit the trim, and a ride adds to it in full. A fader in a group that a trim or a ride has pushed past a stop remembers how far, and that's where a later finger starts from and fades back to. You only hear the part of each line that's within the end stops. So a write to 300 on a member that's 600 below the stop is silent for two thirds of its way up, and of its blend. In return, a ride that brings the group back uncovers the rest of those lines, and no step. A fader that leaves its group still remembers how far it was pushed, until its curve is loaded again. NOTES.md has the finer rules.
 
 ## What's proved
 The numbers are those of the rules in NOTES.md. Every proof starts from a parsed command, and ends before its reply is worded. What's only tested is named with its rule, or in the last list.
@@ -83,7 +83,7 @@ Rules 4 and 5 count a group's travel past the end stops, which isn't heard, and 
 3. **The rest stays as it was.** A pass changes no move outside its fingers' passages and blends, and no cut outside its presses. If it ends early, each passage ends there too, and its blend starts there. A finger that hasn't landed changes nothing.
 4. **Groups keep their balance.** A ride moves its master and the members that `group` named, and no other fader. Any two of them end a pass as far apart as they began it, except where a write or a trim edits one of the two. No fader is in two groups. That an opposite ride restores their levels exactly is only tested.
 5. **Joins are smooth.** Fingers are laid over the earlier pass one on top of another, and a stop or a jump finishes their blends. "What's under" a finger is the earlier pass with the lower fingers laid on it.
-   - A finger goes on top of those that had lifted when it landed. A finger on a member also goes on top of any ride that lands before it lifts. While a finger is down, it's the top one on its own fader.
+   - A finger goes on top of those that had lifted when it landed. A finger on a member also goes on top of any ride that lands before it lifts. But a trim that landed on a fader in no group goes under every ride. Apart from that, a finger that's down is the top one on its own fader.
    - A finger starts from what's under it, goes straight from waypoint to waypoint, and blends straight back, all to within a level. On a fader in no group, the end stops limit a trim.
    - No step of a blend is larger than an even share of the way back, plus 2 for rounding, plus any step in what's under it.
    - On a fader that's in no group when a finger lands, that finger stays within the end stops wherever what's under it does.
@@ -100,6 +100,7 @@ Rules 4 and 5 count a group's travel past the end stops, which isn't heard, and 
 10. **A snap isn't recorded.** It leaves the mix, the song position, the open pass, its scripts and the undo history as they were. So by rule 2, it affects no later reply except that to `sliders`.
 11. **A second snap changes nothing,** straight after the first.
 12. **Saved travel loads again exactly.** Any song of that size takes a page from `travel`, and then has the same settings in its range, however far past an end stop. That later passes then give the same moves, that a full page fits in a request, and that only an open pass gets it refused, are only tested.
+13. **A ride moves every member in full.** In each frame, a member has what its writes and trims would give it with no ride, plus all that the rides add to its master. That holds whenever the group was made, and wherever the pass ends. It leaves out only a frame that has both a ride and a write on that member, or their blends, where the write hadn't lifted when the ride landed.
 
 These are proved too:
 - A snap takes every slider that isn't `touched` to the level that `curve` gives at the song position. It uses the frame before if the song has ended, or if a finger or a press has landed on any fader. It changes no slider's state, nor the motors' speed.
@@ -119,4 +120,4 @@ These are only tested, by examples and by random sessions against plain models:
 test/largest.stet runs the largest song over a real socket. At that size the server needs about 560 MB, or 850 MB if every pass that can be undone changes every fader's cuts too. Playing the whole hour in one request, under 4,096 rides of every fader, takes about 4 seconds, or 10 with a waypoint in every frame, and other requests wait for it. Playing one frame takes about 1 ms, or 10 under a thousand blends of every fader. The whole hour under 4,096 `cutgroup`s of every fader takes about 0.2 seconds.
 
 ## The code
-main, senders, protocol and commands in src/ handle the network. desk joins the physical side (slider) to the recording side (recorder, with mix, cuts, finger, press and groups), which can't see it. The recorder's claims use the terms in rules, and joins and layers have the proofs of rule 5.
+main, senders, protocol and commands in src/ handle the network. desk joins the physical side (slider) to the recording side (recorder, with mix, cuts, finger, press and groups), which can't see it. The recorder's claims use the terms in rules, and joins and layers have the proofs of rules 5 and 13.

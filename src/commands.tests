@@ -369,6 +369,13 @@ test "a fader that's grouped during a trim that has met a stop is ridden in full
   expect studio.ask("travel 1 0 100") == "ok 100 0:200 1:0 21:300 61:0"
 }
 
+// Under the ride, this trim would go too far.
+test "a trim that lands in a group goes over a ride, even if it was scripted in none" {
+  var studio = studio_after(["loadtravel 1 100 0:32767", each("group 0", "group 0 1")])
+  studio.do(["trim 1 10 40 1 30:0 31:+100", "group 0 1", "ride 0 20 60 1 21:-300", "play 100"])
+  expect studio.ask("travel 1 0 100") == "ok 100 0:32767 21:32467 31:32567 41:32467 61:32767"
+}
+
 test "a fader that leaves its group past an end stop is trimmed back in, but no further out" {
   var studio = studio_with_group(["ride 0 0 100 1 1:+100", "play 100", "locate 0", "group 0"])
   studio.do(["trim 1 10 40 1 11:+300", "play 100"])

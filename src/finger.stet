@@ -26,7 +26,8 @@ pub type Finger {
   members: List<Fader> = [],  // The other faders that a ride moves.
   // What the mix had when it landed, which is where a write starts from.
   pub readonly found: Setting = 0,
-  // Whether its fader was in no group then. Only a group has a balance to keep past the end stops.
+  // Whether its fader was in no group then, or, until it lands, is in none now. Only a group has a
+  // balance to keep past the end stops.
   pub readonly is_alone: Bool = false,
 }
   claim @from < @until
@@ -98,10 +99,14 @@ pub spec fn Finger.reaches_by(self, stop: Int, fader: Int, frame: Int) -> Bool {
   @reaches(fader, frame) and @from < stop and frame < stop + @blend
 }
 
-pub fn Finger.land(edit self, found: Setting, is_alone: Bool) {
-  @found = found
-  @is_alone = is_alone
-}
+pub spec fn Finger.with_alone(self, is_alone: Bool) -> Finger { Finger { ..self, is_alone } }
+
+pub fn Finger.set_alone(edit self, is_alone: Bool) { @is_alone = is_alone }
+
+pub fn Finger.land(edit self, found: Setting) { @found = found }
+
+// Whether it's a trim that the end stops limit.
+pub fn Finger.is_lone_trim(self) -> Bool { @gesture is :trim and @is_alone }
 
 // Whether it adds its whole offset to each fader that it moves, whatever the end stops.
 pub spec fn Finger.adds_in_full(self) -> Bool {

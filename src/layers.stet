@@ -1,8 +1,10 @@
-// Proofs about which finger goes over which. They don't mention how the recorder sorts them.
+// Proofs about which finger goes over which, and what that does to a ride. They don't mention how
+// the recorder sorts them.
 part of recorder
 
 // Where two fingers move one fader, the one underneath had lifted when the other landed. The one
-// exception is a ride, which goes under a finger on a member that hadn't lifted when it landed.
+// exception is a ride that lands before a finger on a member lifts. It goes over a trim that had
+// landed in no group, and under any other.
 pub proof fn later_fingers_go_over(recorder: Recorder, lower: Size, upper: Size, fader: Fader) {
   require lower < upper < recorder.fingers.size
 
@@ -12,14 +14,23 @@ pub proof fn later_fingers_go_over(recorder: Recorder, lower: Size, upper: Size,
     under.until <= over.from
       or (under.gesture is :ride
         and over.gesture is not :ride
+        and not over.is_lone_trim()
         and fader != under.fader
         and under.from < over.until)
+      or (under.is_lone_trim()
+        and over.gesture is :ride
+        and fader != over.fader
+        and under.from < over.from)
   }
 }
 
-// While a finger is down, nothing holds its own fader back, or adds to it.
+// While a finger is down, nothing holds its own fader back, and nothing adds to it but a ride over
+// a lone trim.
 pub proof fn finger_has_last_word(recorder: Recorder, index: Size, earlier: Int, frame: Frame) {
   require index < recorder.fingers.size and recorder.fingers[index].is_down(frame)
+  require not recorder.fingers[index].is_lone_trim() or every ride in recorder.fingers {
+    ride.gesture is not :ride or not ride.reaches(recorder.fingers[index].fader, frame)
+  }
 
   spec finger = recorder.fingers[index]
   spec under = layered(recorder.fingers[..index], earlier, finger.fader, frame)
@@ -54,9 +65,11 @@ proof fn idle_fingers_add_nothing(
 }
 
 // Rides move a member just as far as they move its master, from wherever its other fingers would
-// have left it. Only a write that hadn't lifted when one of them landed can prevent that.
+// have left it, wherever the pass ends. Only a write that hadn't lifted when one of them landed can
+// prevent that.
 pub proof fn rides_add_in_full(
   recorder: Recorder,
+  stop: Frame,
   master: Fader,
   fader: Fader,
   earlier: Int,
@@ -64,10 +77,24 @@ pub proof fn rides_add_in_full(
 ) {
   require recorder.groups.leads(master, fader)
   require not is_overridden(recorder.fingers, fader, frame)
+  claim adds_rides(recorder.fingers, master, fader, earlier, frame)
+  claim adds_rides(lifted(recorder.fingers, stop), master, fader, earlier, frame)
 
-  spec rides = recorder.fingers.filter(finger => finger.gesture is :ride)
-  spec others = recorder.fingers.filter(finger => finger.gesture is not :ride)
-  claim layered(recorder.fingers, earlier, fader, frame)
+  rides_can_go_last(recorder.fingers, master, fader, earlier, frame)
+  rides_can_go_last(lifted(recorder.fingers, stop), master, fader, earlier, frame)
+}
+
+// Whether a fader has what it would with no rides, plus all that they add to its master.
+pub spec fn adds_rides(
+  fingers: [Finger],
+  master: Fader,
+  fader: Fader,
+  earlier: Int,
+  frame: Frame,
+) -> Bool {
+  rides = fingers.filter(finger => finger.gesture is :ride)
+  others = fingers.filter(finger => finger.gesture is not :ride)
+  layered(fingers, earlier, fader, frame)
     == layered(others, earlier, fader, frame) + layered(rides, 0, master, frame)
 }
 
@@ -76,6 +103,37 @@ pub spec fn is_overridden(fingers: [Finger], fader: Fader, frame: Frame) -> Bool
   any write in fingers {
     write.gesture is :write and write.reaches(fader, frame) and any ride in fingers {
       ride.gesture is :ride and ride.reaches(fader, frame) and ride.from < write.until
+    }
+  }
+}
+
+// The order makes no difference, so long as each finger that's over a ride only adds to it.
+proof fn rides_can_go_last(
+  fingers: [Finger],
+  master: Fader,
+  fader: Fader,
+  earlier: Int,
+  frame: Frame,
+) {
+  require every ride in fingers {
+    ride.gesture is not :ride or ride.covers(fader) == ride.covers(master)
+  }
+
+  require every upper in 0..fingers.size {
+    every lower in 0..upper {
+      if fingers[lower].gesture is :ride and fingers[lower].reaches(fader, frame) {
+        fingers[upper].adds_in_full() or not fingers[upper].reaches(fader, frame)
+      }
+    }
+  }
+
+  claim adds_rides(fingers, master, fader, earlier, frame)
+
+  if fingers.last() is some(top) {
+    spec rest = fingers[..fingers.size - 1]
+    rides_can_go_last(rest, master, fader, earlier, frame)
+    if top.reaches(fader, frame) and not top.adds_in_full() {
+      idle_fingers_add_nothing(rest.filter(finger => finger.gesture is :ride), 0, 0, master, frame)
     }
   }
 }

@@ -54,6 +54,19 @@ pub type Recorder {
   claim keeps_balance(@groups, @fingers, @position, @mix, @earlier)
   claim every method except [group] { identical(@groups, old @groups) }
 
+  // A finger that has yet to land knows if its fader is in a group. So a ride meets a lone finger
+  // only if that landed first, before the group was made.
+  claim every finger in @fingers {
+    finger.from < @position or finger.is_alone != @groups.are_together(finger.fader, finger.fader)
+  }
+  claim every ride in @fingers {
+    every finger in @fingers {
+      if ride.gesture is :ride and finger.is_alone and ride.covers(finger.fader) {
+        finger.from < ride.from
+      }
+    }
+  }
+
   // An open pass has the cuts that its presses call for, as far as it has played, and no others.
   claim has_cuts_of(@presses, @position, @mix, @earlier)
   claim are_in_recording_order(@presses)
@@ -75,7 +88,9 @@ pub type Recorder {
     @mix == old @mix
   }
   claim every method except [play, advance, stop, locate] { @position == old @position }
-  claim every method except [script, play, advance, stop, locate] { @fingers == old @fingers }
+  claim every method except [group, script, play, advance, stop, locate] {
+    @fingers == old @fingers
+  }
   claim every method except [script_press, play, advance, stop, locate] { @presses == old @presses }
 
   // Only a load, an undo or the end of a pass changes what can be gone back to.
@@ -143,13 +158,32 @@ pub fn Recorder.group(edit self, master: Fader, members: [Fader]) {
   claim if succeeds {
     @groups.has_assigned(old @groups, master, members)
   } else {
-    identical(@groups, old @groups)
+    identical(@groups, old @groups) and @fingers == old @fingers
+  }
+
+  // It loses no finger, and changes only what those that have yet to land know of their groups.
+  claim if succeeds {
+    is_permutation(@fingers, (old @fingers).map(finger => regrouped(finger, @groups, @position)))
   }
 
   if ([master] + members).any(fader => fader >= @mix.faders()) { fail Refusal.no_such_fader }
   if @fingers.any(finger => finger.gesture is :ride) { fail Refusal.riding }
   if @presses.any(press => press.action is :cutgroup) { fail Refusal.riding }
   @groups.assign(master, members)
+
+  // A trim that has yet to land may now be a lone one, or no longer be, which changes its layer.
+  for index, edit finger in @fingers {
+    invariant every at, before in old @fingers {
+      @fingers[at] == if at < index { regrouped(before, @groups, @position) } else { before }
+    }
+
+    if finger.from >= @position { finger.set_alone(not @groups.has(finger.fader)) }
+  }
+
+  spec unsorted = @fingers
+  prove unsorted == (old @fingers).map(finger => regrouped(finger, @groups, @position))
+  @fingers.sort_by(finger => layer(finger))
+  proof permutation_all_pairs(@fingers, unsorted, (one, other) => not one.collides_with(other))
 }
 
 pub fn Recorder.script(edit self, take finger: Finger) {
@@ -167,14 +201,22 @@ pub fn Recorder.script(edit self, take finger: Finger) {
   if @fingers.any(other => other.collides_with(finger)) { fail Refusal.already_touched }
   @check_pass_has_room()
   if finger.gesture is :ride { finger.lead(@groups.members(finger.fader)) }
+  finger.set_alone(not @groups.has(finger.fader))
   @fingers.insert(@fingers.partition_point(other => layer(other) <= layer(finger)), finger)
 }
 
 // A finger records over the blend of any that had lifted when it landed. But a finger on a member
 // has the last word over each ride that lands before it lifts. So a ride takes its place when it
 // lands, and any other finger when it lifts, which comes first if they're in the same frame.
+//
+// A lone trim takes its place when it lands too. If its fader then joins a group, the rides go over
+// it, where the end stops that limit the trim can't take anything from them.
 fn layer(finger: Finger) -> Int {
-  if finger.gesture is :ride { 2 * finger.from + 1 } else { 2 * finger.until }
+  if finger.gesture is :ride or finger.is_lone_trim() {
+    2 * finger.from + 1
+  } else {
+    2 * finger.until
+  }
 }
 
 pub fn Recorder.script_press(edit self, take press: Press) {
@@ -356,9 +398,7 @@ fn Recorder.advance(edit self, until: Frame) {
       invariant is_recorded(@fingers[..index], @position, until, @mix, @earlier)
 
       proof rides_move_whole_groups(@groups, finger)
-      if @position <= finger.from < until {
-        finger.land(@mix.setting(finger.fader, finger.from), not @groups.has(finger.fader))
-      }
+      if @position <= finger.from < until { finger.land(@mix.setting(finger.fader, finger.from)) }
 
       @mix.record(finger, @position, until)
     }

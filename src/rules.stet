@@ -94,6 +94,15 @@ pub spec fn Recorder.has_played_on_from(self, before: Recorder) -> Bool {
     }
 }
 
+// A finger once the groups have changed, which makes no difference to one that has landed.
+pub spec fn regrouped(finger: Finger, groups: Groups, position: Frame) -> Finger {
+  if finger.from < position {
+    finger
+  } else {
+    finger.with_alone(not groups.are_together(finger.fader, finger.fader))
+  }
+}
+
 // The fingers that have landed before `stop`, once any that are still down there have lifted.
 pub spec fn lifted(fingers: [Finger], stop: Frame) -> [Finger] {
   fingers.filter(finger => finger.from < stop).map(finger => finger.lifted_by(stop))
