@@ -23,3 +23,22 @@ check() {
 check ok song 1 10000
 check ok load 0 10000 0:1000 $(for i in {1..499}; do echo $((1000 + i)):$((100 + i)); done)
 check "ok 10000 1498:598 1499:599" curve 0 1498 10000
+
+# A request of any size arrives whole, with any space between its words.
+level=0
+for space in ' ' $'\t' $'\n'; do
+  for ((size = 8192; size > 100; size -= 251)); do
+    start="load 0 10000 0:0${space}" end="9:$((++level))"
+    printf -v request "%s%$((size - ${#start}))s" "$start" "$end"
+    check ok "$request"
+    check "ok 10000 0:0 $end" curve 0 0 10000
+  done
+done
+
+# So does one that's too large, which is refused.
+check "error too_large" "$(printf '%s%8189s' load 0)"
+
+# Each line of the example gets the reply that it shows.
+while IFS='#' read -r request reply; do
+  check "${reply# }" $request
+done < <(sed -n 's/^    ask //p' "$readme")
