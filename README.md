@@ -9,7 +9,11 @@ It listens on 127.0.0.1 only, has no sign-in, and keeps one song in memory, whic
 
     exec 3<> /dev/udp/127.0.0.1/9000
     id=$(date +%s)000000
-    ask() { echo "$((++id)) $*" >&3; dd bs=64k count=1 status=none <&3 | cut -d' ' -f1,3-; }
+    ask() {
+      id=$((id + 1))
+      echo "$id $*" | dd obs=64k status=none >&3  # dd gathers it into one datagram.
+      dd bs=64k count=1 status=none <&3 | cut -d' ' -f1,3-
+    }
 
     ask song 2 100              # ok
     ask load 0 100 0:500        # ok
@@ -117,7 +121,7 @@ These are only tested, by examples and by random sessions against plain models:
 - that a slider under a finger takes the right path for its script
 - that saving and loading the curve of a fader that has never been past an end stop makes no difference to later passes
 
-test/largest.stet runs the largest song over a real socket. At that size the server needs about 560 MB, or 850 MB if every pass that can be undone changes every fader's cuts too. Playing the whole hour in one request, under 4,096 rides of every fader, takes about 4 seconds, or 10 with a waypoint in every frame, and other requests wait for it. Playing one frame takes about 1 ms, or 10 under a thousand blends of every fader. The whole hour under 4,096 `cutgroup`s of every fader takes about 0.2 seconds.
+test/ask.sh runs the example above, and sends requests of up to the largest size through its `ask`. test/largest.stet runs the largest song over a real socket. At that size the server needs about 560 MB, or 850 MB if every pass that can be undone changes every fader's cuts too. Playing the whole hour in one request, under 4,096 rides of every fader, takes about 4 seconds, or 10 with a waypoint in every frame, and other requests wait for it. Playing one frame takes about 1 ms, or 10 under a thousand blends of every fader. The whole hour under 4,096 `cutgroup`s of every fader takes about 0.2 seconds.
 
 ## The code
 main, senders, protocol and commands in src/ handle the network. desk joins the physical side (slider) to the recording side (recorder, with mix, cuts, finger, press and groups), which can't see it. The recorder's claims use the terms in rules, and joins and layers have the proofs of rules 5 and 13.
