@@ -143,6 +143,26 @@ test "a stop or a jump lifts the finger, and finishes its blend" {
   expect studio.ask("curve 0 0 100") == "ok 100 0:500 11:510 12:520 13:510 14:500"
 }
 
+test "a stop just before a leap doesn't record it" {
+  var studio = studio_after(["song 1 200", "load 0 200 0:500", "write 0 10 50 100 29:500 30:1023"])
+  studio.do(["play 30"])
+  expect studio.ask("stop") == "ok"
+  expect studio.ask("curve 0 0 200") == "ok 200 0:500"
+  expect studio.ask("undo") == "error nothing_to_undo"
+}
+
+test "a jump ends a line where it was last played, but a finger played to its end gets there" {
+  var studio = studio_after(["song 1 100", "load 0 100 0:500", "trim 0 10 50 4 20:-400", "play 13"])
+  expect studio.ask("locate 0") == "ok 0:11:17"
+  expect studio.ask("curve 0 0 100") == "ok 100 0:500 11:460 12:420 14:440 15:460 16:480 17:500"
+  expect studio.ask("undo") == "ok 0:11:17"
+
+  studio.do(["trim 0 10 13 4 13:-120", "play 13"])
+  expect studio.ask("stop") == "ok 0:11:17"
+  expect studio.ask("curve 0 0 100")
+    == "ok 100 0:500 11:460 12:420 13:380 14:410 15:440 16:470 17:500"
+}
+
 test "once a pass has ended, no slider is touched and no motor is on" {
   var studio = studio_after(["song 2 100", "load 0 100 0:500", "load 1 100 0:1000"])
   studio.do(["trim 0 10 90 4 12:+100", "play 15"])
