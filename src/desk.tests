@@ -45,6 +45,7 @@ data Script {
   until: Int,
   blend: Gap,
   path: List<(Int, Offset)>,
+  last_played: Int? = none,  // If it was lifted early.
 }
 
 fn Touch.script(self, position: Int) -> Script {
@@ -134,7 +135,7 @@ type Model {
 fn Model.version(self) -> Version { Version { curves: @curves, cuts: @cuts } }
 
 fn Script.value(self, start: Int, frame: Int) -> Int {
-  now = min(frame, @until)
+  now = min(frame, @last_played else @until)
   var since = @from, value = start
   for (at, goal) in @path {
     if now < at { return value + (goal - value) * (now - since) / (at - since) }
@@ -252,7 +253,12 @@ fn Model.snap(edit self, position: Int) {
 
 fn Model.stop(edit self, position: Int) {
   for edit pile in @piles {
-    for edit script in pile { script.until = min(script.until, position) }
+    for edit script in pile {
+      if position < script.until {
+        script.until = position
+        script.last_played = position - 1
+      }
+    }
   }
 
   for frame in position..length { @record(frame) }
@@ -474,6 +480,7 @@ test "a change to a steady level starts from that level, and returns to it in ev
   curve = desk.curves()[script.fader]
   lifted = min(script.until, stop_at)
   expect curve[script.from] == level
+  if script.from < stop_at < script.until { expect curve[stop_at] == curve[stop_at - 1] }
   steepest = (curve[lifted] - level).abs().ceil_div(script.blend)
   for frame in lifted..length - 1 { expect (curve[frame + 1] - curve[frame]).abs() <= steepest }
   expect curve[length - 1] == level

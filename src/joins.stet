@@ -18,6 +18,20 @@ pub proof fn joins_are_straight(finger: Finger, under: Int, frame: Frame) {
   }
 }
 
+// A finger that's lifted early goes no further along its script than was played, and its blend
+// starts at the stop. One that has been played up to its end is left as it was.
+pub proof fn early_lift_goes_no_further(finger: Finger, stop: Frame, under: Int, frame: Frame) {
+  require finger.from < stop
+
+  spec lifted = finger.lifted_by(stop)
+  claim if stop < finger.until {
+    lifted.full_change(under, frame) == finger.full_change(under, min(frame, stop - 1))
+      and (lifted.from, lifted.until, lifted.blend) == (finger.from, stop, finger.blend)
+  } else {
+    lifted == finger
+  }
+}
+
 // A finger on a fader that's in no group never takes it past an end stop, so all of its lines are
 // heard.
 pub proof fn loner_hides_nothing(finger: Finger, under: Level, frame: Frame) {
