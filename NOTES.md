@@ -22,6 +22,7 @@ None.
     gives the moves that it would have given without the save.
 13. A ride moves each member as far as its master, trimmed or not, whenever the group was made. Only
     a write overrides it.
+14. A finger that a stop or a jump lifts early goes no further along its script than was played.
 
 ## Other rules
 ### Decided by the owner
@@ -78,8 +79,9 @@ None.
   pass, its scripts and the undo history all stay as they were.
 
 ### The rest
-- A stop or a jump lifts any finger that's down, and its blend is finished from there. That's where
-  its script has it at the song position, which is one frame on from the last that was played.
+- A stop or a jump before a finger's UNTIL lifts it where its script had it in the latest frame
+  played. Its blend starts at the song position, and is finished at once. A finger that has been
+  played up to its UNTIL still reaches a waypoint there.
 - `stop` drops the fingers and presses that haven't landed. `locate` keeps those still ahead.
 - A finger can't be scripted behind the song position, or on a slider that another has then.
 - A finger may land during a blend, and starts from the blended level.

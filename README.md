@@ -69,7 +69,7 @@ Time is counted in frames, nominally 100 a second. Faders are numbered from 0, a
 
 **Save a mix with `travel` and `cuts`,** and restore it with `loadtravel` and `loadcuts`. Keep a note of your groups too, and make them again with `group`. `curve` and `heard` leave out the travel past an end stop, so a group that's saved with them loses its balance there.
 
-A finger lands when the song plays through FROM, and starts from the earlier pass's level. It moves in straight lines through its waypoints, which come after FROM and no later than UNTIL, and rests after the last. It lifts at UNTIL, and its change fades out over the next BLEND frames (1 to 1,000).
+A finger lands when the song plays through FROM, and starts from the earlier pass's level. It moves in straight lines through its waypoints, which come after FROM and no later than UNTIL, and rests after the last. It lifts at UNTIL, and its change fades out over the next BLEND frames (1 to 1,000). A stop or a jump before UNTIL lifts it where its script had it in the latest frame played, and its blend starts at the song position.
 
 A press lands as a finger does, and is recorded as far as the song plays. It switches at once, and leaves the slider and the moves under it alone.
 
@@ -105,6 +105,7 @@ Rules 4 and 5 count a group's travel past the end stops, which isn't heard, and 
 11. **A second snap changes nothing,** straight after the first.
 12. **Saved travel loads again exactly.** Any song of that size takes a page from `travel`, and then has the same settings in its range, however far past an end stop. That later passes then give the same moves, that a full page fits in a request, and that only an open pass gets it refused, are only tested.
 13. **A ride moves every member in full.** In each frame, a member has what its writes and trims would give it with no ride, plus all that the rides add to its master. That holds whenever the group was made, and wherever the pass ends. It leaves out only a frame that has both a ride and a write on that member, or their blends, where the write hadn't lifted when the ride landed.
+14. **Only what was played is recorded.** A write, a trim or a ride that a stop or a jump lifts early blends back from where its script had it in the latest frame played. One that has been played up to its UNTIL isn't changed.
 
 These are proved too:
 - A snap takes every slider that isn't `touched` to the level that `curve` gives at the song position. It uses the frame before if the song has ended, or if a finger or a press has landed on any fader. It changes no slider's state, nor the motors' speed.
@@ -124,4 +125,4 @@ These are only tested, by examples and by random sessions against plain models:
 test/ask.sh runs the example above, and sends requests of up to the largest size through its `ask`. test/largest.stet runs the largest song over a real socket. At that size the server needs about 560 MB, or 850 MB if every pass that can be undone changes every fader's cuts too. Playing the whole hour in one request, under 4,096 rides of every fader, takes about 4 seconds, or 10 with a waypoint in every frame, and other requests wait for it. Playing one frame takes about 1 ms, or 10 under a thousand blends of every fader. The whole hour under 4,096 `cutgroup`s of every fader takes about 0.2 seconds.
 
 ## The code
-main, senders, protocol and commands in src/ handle the network. desk joins the physical side (slider) to the recording side (recorder, with mix, cuts, finger, press and groups), which can't see it. The recorder's claims use the terms in rules, and joins and layers have the proofs of rules 5 and 13.
+main, senders, protocol and commands in src/ handle the network. desk joins the physical side (slider) to the recording side (recorder, with mix, cuts, finger, press and groups), which can't see it. The recorder's claims use the terms in rules, and joins and layers have the proofs of rules 5, 13 and 14.

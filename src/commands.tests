@@ -140,7 +140,7 @@ test "a finger that rests on a lagging slider trims nothing" {
 test "a stop or a jump lifts the finger, and finishes its blend" {
   var studio = studio_after(["load 0 100 0:500", "trim 0 10 90 2 20:100", "play 12"])
   studio.do([each("stop", "locate 0", "locate 50"), "play 100", "stop"])
-  expect studio.ask("curve 0 0 100") == "ok 100 0:500 11:510 12:520 13:510 14:500"
+  expect studio.ask("curve 0 0 100") == "ok 100 0:500 11:510 13:505 14:500"
 }
 
 test "a stop just before a leap doesn't record it" {

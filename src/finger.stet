@@ -29,6 +29,7 @@ pub type Finger {
   // Whether its fader was in no group then, or, until it lands, is in none now. Only a group has a
   // balance to keep past the end stops.
   pub readonly is_alone: Bool = false,
+  was_lifted_early: Bool = false,  // By a stop or a jump.
 }
   claim @from < @until
   claim @gesture is :ride or @members.is_empty()
@@ -50,6 +51,7 @@ pub fn Finger.new(
     (result.gesture, result.fader, result.from, result.until, result.blend)
         == (gesture, fader, from, until, blend)
       and result.path == old path
+      and not result.was_lifted_early
   }
 
   if gesture is :write and path.any(point => point.value < 0) { fail Refusal.bad_arguments }
@@ -63,6 +65,7 @@ pub spec fn Finger.has_script_of(self, other: Finger) -> Bool {
   (@gesture, @fader, @from, @until, @blend)
       == (other.gesture, other.fader, other.from, other.until, other.blend)
     and @path == other.path
+    and @was_lifted_early == other.was_lifted_early
 }
 
 pub fn Finger.lead(edit self, take members: List<Fader>) {
@@ -114,7 +117,11 @@ pub spec fn Finger.adds_in_full(self) -> Bool {
 }
 
 pub spec fn Finger.lifted_by(self, frame: Frame) -> Finger {
-  if @from < frame < @until { Finger { ..self, until: frame } } else { self }
+  if @from < frame < @until {
+    Finger { ..self, until: frame, was_lifted_early: true }
+  } else {
+    self
+  }
 }
 
 // Cuts the passage short, unless it has ended by `frame`.
@@ -122,7 +129,10 @@ pub fn Finger.lift_by(edit self, frame: Frame) {
   proved require @from < frame
   claim self == (old self).lifted_by(frame)
 
-  @until = min(@until, frame)
+  if frame < @until {
+    @until = frame
+    @was_lifted_early = true
+  }
 }
 
 // Whether a value is less than one level from the straight line through two (frame, value) points.
@@ -132,10 +142,11 @@ spec fn is_on_line(start: (Int, Int), end: (Int, Int), frame: Int, value: Int) -
 }
 
 // Follows the path, which begins at `start`. Once the finger has lifted, the value stays as it was.
+// One that was lifted early got only as far as the latest frame played.
 fn Finger.path_value(self, start: Setting, frame: Frame) -> Setting {
   proved require @from <= frame
   spec stops = [(Int(@from), Int(start))] + @path.map(point => (Int(point.at), Int(point.value)))
-  spec time = min(frame, @until)
+  spec time = min(frame, if @was_lifted_early { @until - 1 } else { @until })
 
   // It goes straight from each waypoint to the next, and rests after the last.
   claim every index in 1..stops.size {
@@ -146,7 +157,7 @@ fn Finger.path_value(self, start: Setting, frame: Frame) -> Setting {
 
   claim if time >= stops[stops.size - 1].0 { result == stops[stops.size - 1].1 }
 
-  now = min(frame, @until)
+  now = min(frame, if @was_lifted_early { @until - 1 } else { @until })
   next = @path.partition_point(point => point.at <= now)
   (since, value): (Frame, Int) = if @path.get(next - 1) is some(last) {
     (last.at, last.value)

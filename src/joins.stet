@@ -1,4 +1,4 @@
-// Proofs that a finger joins whatever is under it with no jump.
+// Proofs that a finger joins whatever is under it with no jump, and lifts where it should.
 part of finger
 
 // A finger changes nothing where it lands. Its blend is a straight line, from its whole change

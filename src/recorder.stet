@@ -287,8 +287,10 @@ pub fn Recorder.stop(edit self) -> List<Stretch> {
 
   @presses.retain(press => press.from < @position)
   for edit press in @presses { press.lift_by(@position) }
+  prove every press in @presses { press.until <= @position }
   @fingers.retain(finger => finger.from < @position)
   for edit finger in @fingers { finger.lift_by(@position) }
+  prove @fingers == lifted(old @fingers, @position)
   prove every finger in @fingers {
     if finger.gesture is :ride {
       every fader: Fader { finger.covers(fader) == @groups.leads(finger.fader, fader) }
@@ -298,6 +300,14 @@ pub fn Recorder.stop(edit self) -> List<Stretch> {
   // The blends are finished now, though the song won't play through them.
   stopped_at = @position
   @advance(@mix.length)
+  proof lifting_reaches_no_further(@groups, old @fingers, stopped_at, @mix, @earlier)
+  prove is_same_outside(old @fingers, stopped_at, @mix, old @earlier)
+  prove keeps_balance(@groups, old @fingers, stopped_at, @mix, old @earlier)
+  prove every fader in 0..@mix.faders() {
+    every frame in 0..stopped_at { @mix.cut_at(fader, frame) == (old @mix).cut_at(fader, frame) }
+  }
+
+  prove has_cuts_of(old @presses, stopped_at, @mix, old @earlier)
   @position = stopped_at
   @fingers.clear()
   @presses.clear()
@@ -384,7 +394,7 @@ pub fn Recorder.locate(edit self, frame: Frame) -> List<Stretch> {
 fn Recorder.advance(edit self, until: Frame) {
   proved require @position <= until <= @mix.length
   claim succeeds or fails :too_far
-  claim succeeds or (@fingers.is_empty() and @presses.is_empty())
+  claim succeeds or (@fingers.is_empty() and @presses.is_empty() and @position == old @position)
   claim if succeeds { @position == until and @has_played_on_from(old self) }
   claim if succeeds { is_same_outside(old @fingers, until, @mix, old @earlier) }
   claim if succeeds {
@@ -449,4 +459,18 @@ proof fn rides_move_whole_groups(groups: Groups, finger: Finger) {
       }
     }
   }
+}
+
+// Fingers that have been lifted at `stop` change no more than they would in a pass that ends there.
+proof fn lifting_reaches_no_further(
+  groups: Groups,
+  fingers: [Finger],
+  stop: Frame,
+  mix: Mix,
+  earlier: Mix,
+) {
+  require is_same_outside(lifted(fingers, stop), mix.length, mix, earlier)
+  require keeps_balance(groups, lifted(fingers, stop), mix.length, mix, earlier)
+  claim is_same_outside(fingers, stop, mix, earlier)
+  claim keeps_balance(groups, fingers, stop, mix, earlier)
 }
