@@ -108,6 +108,37 @@ fn undo_four_passes(edit client: Client) {
   for _ in 0..4 { client.do("undo") }
 }
 
+// It moves in every frame, and its levels take the most digits there can be.
+fn busy_travel(from: Int) -> Text {
+  "{from + 500} {List.filled_by(500, i => "{from + i}:{i - 32_768}").join(" ")}"
+}
+
+fn load_and_save_travel(edit client: Client) {
+  last = faders - 1
+  for from in 0..length by 500 { client.do("loadtravel {last} {busy_travel(from)}") }
+  for from in 0..length by 500 {
+    client.check("travel {last} {from} {length}", busy_travel(from))
+  }
+}
+
+// The group is made when the most fingers are scripted, and the first of them is down.
+fn group_during_trims(edit client: Client) {
+  client.do("song {faders} {length}")
+  client.do("trim 1 0 {length} 1000 1:-100")
+  for finger in 2..fingers {
+    client.do("trim {2 + finger % (faders - 2)} {50 * finger} {50 * finger + 100} 1000")
+  }
+
+  client.do("play 10")
+  client.do("group {List.filled_by(faders, fader => "{fader}").join(" ")}")
+  client.do("ride 0 10 {length} 1 11:+300")
+  client.do("play 300000")
+  client.do("stop")
+  for fader in 0..faders {
+    client.check("travel {fader} 0 {length}", "{length} 0:0 11:300 300001:0")
+  }
+}
+
 fn main() {
   program = Env.get("PROGRAM") else panic("PROGRAM isn't set")
   port = settings.port("PORT") else panic("PORT isn't set")
@@ -137,6 +168,9 @@ fn main() {
   undo_four_passes(edit client)
   check_song_is_as_loaded(edit client)
   check_cuts_are_as_loaded(edit client)
+
+  load_and_save_travel(edit client)
+  group_during_trims(edit client)
 
   if exec.stop(server, :term, 10s) is not :exited(0) { panic("the server didn't stop cleanly") }
 }
