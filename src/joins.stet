@@ -58,9 +58,10 @@ pub proof fn blend_has_no_jump(
   spec left = finger.until + blend - frame
   spec drift = next_under - under
   if left > 0 {
+    spec held = change - finger.full_change(next_under, next)
+
     // A write holds its own level, as does a trim at an end stop, so less of the drift gets
     // through.
-    spec held = change - finger.full_change(next_under, next)
     prove 0 <= held <= drift or drift <= held <= 0
     share_is_small(step, drift, held, left - 1, change, blend)
   }

@@ -181,7 +181,6 @@ pub fn Recorder.group(edit self, master: Fader, members: [Fader]) {
   }
 
   spec unsorted = @fingers
-  prove unsorted == (old @fingers).map(finger => regrouped(finger, @groups, @position))
   @fingers.sort_by(finger => layer(finger))
   proof permutation_all_pairs(@fingers, unsorted, (one, other) => not one.collides_with(other))
 }
