@@ -75,7 +75,7 @@ A press lands as a finger does, and is recorded as far as the song plays. It swi
 
 A jump, a load or an undo leaves the sliders where they are, so follow it with `snap` to see the balance. That uses the level that `curve` gives, whatever the motors' speed. At the end of the song, or once a finger or a press of the pass has landed, it uses the frame before the song position.
 
-A fader that's in no group goes no further than its end stops, so a trim that meets one blends back from there. If it's grouped during that trim, the stops still limit the trim, and a ride adds to it in full. A fader in a group that a trim or a ride has pushed past a stop remembers how far, and that's where a later finger starts from and fades back to. You only hear the part of each line that's within the end stops. So a write to 300 on a member that's 600 below the stop is silent for two thirds of its way up, and of its blend. In return, a ride that brings the group back uncovers the rest of those lines, and no step. A fader that leaves its group still remembers how far it was pushed, until its curve is loaded again. NOTES.md has the finer rules.
+A fader that's in no group goes no further than its end stops, so a trim that meets one blends back from there. If it's grouped during that trim, the stops still limit the trim, and a ride adds to it in full. A fader in a group that a trim or a ride has pushed past a stop remembers how far, and that's where a later finger starts from and fades back to. You only hear the part of each line that's within the end stops. So a write to 300 on a member that's 600 below the stop is silent for two thirds of its way up, and of its blend. In return, a ride that brings the group back uncovers the rest of those lines, and no step. A fader that leaves its group still remembers how far it was pushed, until a load replaces that. NOTES.md has the finer rules.
 
 ## What's proved
 The numbers are those of the rules in NOTES.md. Every proof starts from a parsed command, and ends before its reply is worded. What's only tested is named with its rule, or in the last list.
@@ -90,7 +90,7 @@ Rules 4 and 5 count a group's travel past the end stops, which isn't heard, and 
    - A finger goes on top of those that had lifted when it landed. A finger on a member also goes on top of any ride that lands before it lifts. But a trim that landed on a fader in no group goes under every ride. Apart from that, a finger that's down is the top one on its own fader.
    - A finger starts from what's under it, goes straight from waypoint to waypoint, and blends straight back, all to within a level. On a fader in no group, the end stops limit a trim.
    - No step of a blend is larger than an even share of the way back, plus 2 for rounding, plus any step in what's under it.
-   - On a fader that's in no group when a finger lands, that finger stays within the end stops wherever what's under it does.
+   - On a fader that's in no group when a finger lands, and is within its end stops then, that finger stays within them wherever what's under it does.
    - Those last three are proved for one finger at a time. That the finished curve has no jump, under several fingers or after a later ride, is only tested.
    - You can still hear a step: if the script has a very short line or blend, or if most of one is past an end stop.
 6. **Undo is exact.** Each undo restores the moves and cuts from before the latest pass that changed any. That goes back 100 passes, or as few as 4 in the largest songs, but never past a `load`, a `loadcuts` or a new song. Undo is refused only if there's none left, or a finger or a press has landed.
@@ -104,7 +104,7 @@ Rules 4 and 5 count a group's travel past the end stops, which isn't heard, and 
 10. **A snap isn't recorded.** It leaves the mix, the song position, the open pass, its scripts and the undo history as they were. So by rule 2, it affects no later reply except that to `sliders`.
 11. **A second snap changes nothing,** straight after the first.
 12. **Saved travel loads again exactly.** Any song of that size takes a page from `travel`, and then has the same settings in its range, however far past an end stop. That later passes then give the same moves, that a full page fits in a request, and that only an open pass gets it refused, are only tested.
-13. **A ride moves every member in full.** In each frame, a member has what its writes and trims would give it with no ride, plus all that the rides add to its master. That holds whenever the group was made, and wherever the pass ends. It leaves out only a frame that has both a ride and a write on that member, or their blends, where the write hadn't lifted when the ride landed.
+13. **A ride moves every member in full.** In each frame, a member has what its writes and trims would give it with no ride, plus all that the rides add to its master, though a write still starts from the level that it found. That holds whenever the group was made, and wherever the pass ends. It leaves out only a frame that has both a ride and a write on that member, or their blends, where the write hadn't lifted when the ride landed.
 14. **Only what was played is recorded.** A write, a trim or a ride that a stop or a jump lifts early blends back from where its script had it in the latest frame played. One that has been played up to its UNTIL isn't changed.
 
 These are proved too:
