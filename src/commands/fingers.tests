@@ -163,6 +163,14 @@ test "a fader that was trimmed to the top can be trimmed down from there" {
   expect studio.ask("curve 0 1 100") == "ok 100 1:1023 11:723 21:1023"
 }
 
+test "a fader that's loaded past a stop is trimmed back in, but no further out" {
+  var studio = studio_after(["song 1 100", "loadtravel 0 100 0:1200"])
+  studio.do(["trim 0 10 20 1 11:+100", "trim 0 30 40 4 31:-400", "play 100"])
+  expect studio.ask("stop") == "ok 0:31:44"
+  expect studio.ask("travel 0 0 100") == "ok 100 0:1200 31:800 41:900 42:1000 43:1100 44:1200"
+  expect studio.ask("curve 0 0 100") == "ok 100 0:1023 31:800 41:900 42:1000 43:1023"
+}
+
 // ## Undo
 
 test "passes are undone one at a time, and each reply says what was revised" {

@@ -1,6 +1,8 @@
 // Making groups, and riding them.
 import ./studio { Studio, studio_after, studio_with_group }
 
+// ## Riding into an end stop
+
 test "members that hit either end stop come back to their own levels" {
   var studio = studio_with_group(["ride 0 10 20 1 11:200 12:-300 13:10", "play 100"])
   expect studio.ask("stop") == "ok 0:11:21 1:11:21 2:11:21"
@@ -16,6 +18,17 @@ test "a group keeps its balance when it's brought back in a later pass" {
   expect studio.ask("curve 0 0 100") == "ok 100 0:500"
   expect studio.ask("curve 1 0 100") == "ok 100 0:1000"
   expect studio.ask("curve 2 0 100") == "ok 100 0:100"
+}
+
+test "a pass that can't be heard still shows in travel, is reported, and is undone" {
+  var studio = studio_after(["song 2 100", "loadtravel 0 100 0:-50", "loadtravel 1 100 0:-200"])
+  studio.do(["group 0 1", "ride 0 10 20 1 11:-100", "play 15"])
+  expect studio.ask("travel 1 0 100") == "ok 100 0:-200 11:-300 15:-200"
+  studio.do(["play 100"])
+  expect studio.ask("stop") == "ok 0:11:21 1:11:21"
+  expect studio.ask("curve 1 0 100") == "ok 100 0:0"
+  expect studio.ask("undo") == "ok 0:11:21 1:11:21"
+  expect studio.ask("travel 1 0 100") == "ok 100 0:-200"
 }
 
 test "a write on a pinned member glides from beyond the end stop, so a ride uncovers no step" {
@@ -38,11 +51,20 @@ test "a member that's trimmed into an end stop and back keeps its place in the g
   expect studio.ask("curve 1 0 100") == "ok 100 0:1000"
 }
 
+// ## Joining or leaving a group during a pass
+
 test "a trim goes past an end stop only if its fader is in a group when it lands" {
   (before, after, level) = each(("group 0 1", "group 0", 1000), ("group 0", "group 0 1", 723))
   var studio = studio_with_group([after, "trim 1 10 40 1 11:+300", before, "play 11", after])
   studio.do(["play 100", "locate 0", "trim 1 10 40 1 11:-300", "play 100"])
   expect studio.ask("curve 1 11 41") == "ok 41 11:{level}"
+}
+
+test "a trim that a jump keeps is limited by the end stops, if its group is dissolved first" {
+  var studio = studio_after(["song 2 100", "load 1 100 0:1000", "group 0 1"])
+  studio.do(["trim 1 50 60 1 51:+100", "locate 40", "group 0", "play 100"])
+  expect studio.ask("stop") == "ok 1:51:61"
+  expect studio.ask("travel 1 0 100") == "ok 100 0:1000 51:1023 61:1000"
 }
 
 test "a fader that's grouped during a trim keeps it, when it's ridden into a stop and back" {
@@ -67,6 +89,14 @@ test "a fader that's grouped during a trim that has met a stop is ridden in full
   expect studio.ask("travel 1 0 100") == "ok 100 0:200 1:0 21:300 61:0"
 }
 
+test "a stop lifts a ride in the middle of its line, and the lone trim under it" {
+  var studio = studio_after(["song 2 100", "load 0 100 0:600", "load 1 100 0:200"])
+  studio.do(["trim 1 0 100 2 1:-300", "play 10", "group 0 1", "ride 0 10 60 4 20:+400", "play 13"])
+  expect studio.ask("stop") == "ok 0:11:17 1:1:17"
+  expect studio.ask("curve 0 0 100") == "ok 100 0:600 11:640 12:680 14:660 15:640 16:620 17:600"
+  expect studio.ask("travel 1 0 100") == "ok 100 0:200 1:0 11:40 12:80 14:160 15:240 16:220 17:200"
+}
+
 // Under the ride, this trim would go too far.
 test "a trim that lands in a group goes over a ride, even if it was scripted in none" {
   var studio = studio_after(["loadtravel 1 100 0:32767", each("group 0", "group 0 1")])
@@ -81,6 +111,8 @@ test "a fader that leaves its group past an end stop is trimmed back in, but no 
   studio.do(["trim 1 10 40 1 11:-100", "play 100"])
   expect studio.ask("curve 1 1 100") == "ok 100 1:1023 11:1000 41:1023"
 }
+
+// ## A ride and the other fingers
 
 test "a member's motor follows its master, unless a finger holds the member" {
   var studio = studio_with_group(["motors 1023", "write 1 5 30 1", "ride 0 10 50 1 11:-50"])
@@ -109,10 +141,21 @@ test "a write on a member overrides a ride only if it's still down when the ride
   expect studio.ask("curve 2 0 100") == "ok 100 {curve}"
 }
 
+test "a ride goes too far even where a write overrides it, and the song stays where it was" {
+  var studio = studio_after(["song 2 100", "loadtravel 1 100 0:32767", "group 0 1"])
+  studio.do(["write 1 0 50 1 1:500", "ride 0 10 20 1 11:+1", "play 5"])
+  expect studio.ask("play 30") == "error too_far"
+  expect studio.ask("sliders") == "ok 5 0:still 500:still"
+  expect studio.ask("travel 1 0 100") == "ok 100 0:32767"
+  expect studio.ask("undo") == "error nothing_to_undo"
+}
+
 test "a trim on a master changes only the master" {
   var studio = studio_with_group(["trim 0 10 20 1 11:5", "play 100"])
   expect studio.ask("stop") == "ok 0:11:21"
 }
+
+// ## Making groups
 
 test "a fader is in one group at most" {
   (command, reason) = each(
