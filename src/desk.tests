@@ -3,6 +3,7 @@ import ./finger { Finger, Gesture, Waypoint }
 import ./mix { Move, Page, Stretch }
 import ./press { Action, Press }
 import ./slider { Motion }
+import ./strokes { FaderBelow }
 import ./units { Level, Offset, Setting }
 
 // The desk is small, so that fingers often meet. Fader 0 is the master of fader 1, except early in
@@ -11,7 +12,6 @@ const faders = 3
 const loner = 2
 const length = 40
 
-type Strip = Int where 0 <= it < faders
 type Instant = Int where 0 <= it < length
 type Gap = Int where 1 <= it <= 6
 
@@ -23,24 +23,24 @@ type LegsApart = Int where -3 <= it <= 2
 
 data Touch {
   gesture: Gesture,
-  fader: Strip,
+  fader: FaderBelow<faders>,
   wait: Gap,
   legs: (Gap, Gap, Gap),
   values: (Offset, Offset),
   blend: Gap,
 }
 
-data Tap { action: Action, fader: Strip, wait: Gap, held: (Gap, Gap) }
+data Tap { action: Action, fader: FaderBelow<faders>, wait: Gap, held: (Gap, Gap) }
 
 // Fingers and presses are scripted before each stretch is played, and so also while others are
 // down. A snap may come between the scripting and the playing, and after a pass and its undos.
 data Leg { touches: List<Touch>, taps: List<Tap>, has_snap: Bool, frames: Gap }
 data Pass { start: Instant, legs: List<Leg>, legs_apart: LegsApart, undos: Undos, has_snap: Bool }
-data Session { moves: List<(Strip, Instant, Level)>, passes: List<Pass> }
+data Session { moves: List<(FaderBelow<faders>, Instant, Level)>, passes: List<Pass> }
 
 data Script {
   gesture: Gesture,
-  fader: Strip,
+  fader: FaderBelow<faders>,
   from: Int,
   until: Int,
   blend: Gap,
@@ -383,7 +383,7 @@ fn curves_after(take desk: Desk, scripts: [Script]) -> List<List<Int>> {
 
 // This knows of no order among the fingers. It compares a pass with the same pass less one finger.
 test "a finger starts from what the others left, and moves as fast as its script says" (
-  moves: List<(Strip, Instant, Level)>,
+  moves: List<(FaderBelow<faders>, Instant, Level)>,
   touches: List<(Instant, Touch)>,
 ) {
   desk = desk_for(Session { moves, passes: [] }, 1)
@@ -423,7 +423,7 @@ test "a finger starts from what the others left, and moves as fast as its script
 // This needs no model either. It compares a pass with the same pass less its rides, and fader 2,
 // which no finger touches, shows how far they go.
 test "a ride moves each member as far as its master, trimmed or not, whenever the group was made" (
-  moves: List<(Strip, Instant, Level)>,
+  moves: List<(FaderBelow<faders>, Instant, Level)>,
   was_grouped: Bool,
   legs: (Gap, Gap, Instant),
   touches: List<(Gap, Touch)>,
@@ -536,7 +536,7 @@ fn Touch.script_on_loner(self, position: Int) -> Script {
 }
 
 test "saving a lone fader's curve and loading it again makes no difference to the next pass" (
-  moves: List<(Strip, Instant, Level)>,
+  moves: List<(FaderBelow<faders>, Instant, Level)>,
   passes: List<List<(Instant, Touch)>>,
 ) {
   var desk = desk_for(Session { moves, passes: [] }, 1)

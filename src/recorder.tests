@@ -1,38 +1,26 @@
 // Looks for jumps in random sessions, with no model of what the curves should be.
 //
 // The fingers are slow, so that an honest move is a few levels a frame, and a jump stands out.
-import ./finger { Gesture, Waypoint }
+import ./finger { Waypoint }
 import ./mix { Move }
+import ./protocol
+import ./strokes { Stroke }
 import ./units { Level, Offset, Setting }
 
 const beat = 100  // Frames.
 const length = 12 * beat
 
-type Start = Int where 1 <= it <= 6 * beat
-type Span = Int where beat <= it <= 3 * beat
-type Rest = Int where 0 <= it <= 3 * beat
+// Fader 0 is the master of fader 1.
+type SlowStroke = Stroke<2, 6 * beat, beat, 3 * beat>
+
+type Strokes = List<SlowStroke> where it.size <= 4
 type Instant = Int where 0 <= it <= length
-
-// It travels to its one waypoint, rests there, and lifts. Fader 0 is the master of fader 1.
-data Touch {
-  gesture: Gesture,
-  is_on_member: Bool,
-  from: Start,
-  travel: Span,
-  rest: Rest,
-  goal: Offset,
-  blend: Span,
-}
-
-type Touches = List<Touch> where it.size <= 4
-data Pass { touches: Touches, stop_at: Instant? }
+data Pass { strokes: Strokes, stop_at: Instant? }
 type Passes = List<Pass> where it.size <= 3
 
-fn Touch.finger(self) -> Finger {
-  fader = if @is_on_member and @gesture is not :ride { 1 } else { 0 }
-  value = if @gesture is :write { @goal.abs() } else { @goal }
-  arrival = @from + @travel
-  Finger(@gesture, fader, @from, arrival + @rest, @blend, [Waypoint { at: arrival, value }])
+fn finger_for(stroke: SlowStroke) -> Finger {
+  :finger(finger) = protocol.parse_command(stroke.command()) else panic("a stroke is a finger")
+  finger
 }
 
 fn Recorder.play_pass(edit self, fingers: [Finger], stop_at: Frame) {
@@ -80,7 +68,7 @@ test "no join has a jump, even one that an end stop hides until the group is rid
 
   for pass in passes {
     earlier = recorder.mix
-    fingers = pass.touches.map(touch => touch.finger())
+    fingers = pass.strokes.map(finger_for)
     recorder.play_pass(fingers, pass.stop_at else length)
     var ridden_back = copy recorder
     ridden_back.shift_group(-push)

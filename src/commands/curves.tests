@@ -1,6 +1,5 @@
 // Loading a fader's moves, and reading them back with `curve`, `heard` and `travel`.
-import ../finger { Gesture }
-import ../units { Offset }
+import ../strokes { Stroke }
 import ./studio { Studio, studio_after, studio_with_group }
 
 // ## Loading and reading
@@ -129,28 +128,18 @@ test "a load replaces the excess in just the stretch that it covers" {
   expect studio.ask("travel 0 0 100") == "ok 100 0:2000 20:1023 40:2000"
 }
 
-type Track = Int where 0 <= it < 4
-type Span = Int where 1 <= it <= 30
-
-// A finger with one waypoint, for a studio from `studio_with_group`.
-data Stroke { gesture: Gesture, fader: Track, from: Span, legs: (Span, Span), goal: Offset }
-
-fn Stroke.command(self) -> Text {
-  fader = if @gesture is :ride { 0 } else { @fader }
-  goal = if @gesture is :write { @goal.abs() } else { @goal }
-  arrival = @from + @legs.0
-  "{@gesture.name} {fader} {@from} {arrival + @legs.1} 5 {arrival}:{goal}"
-}
+// It fits the song of `studio_with_group`.
+type QuickStroke = Stroke<4, 30, 1, 30>
 
 // Returns the replies to a whole pass, and then each fader's curve.
-fn Studio.replies_to_pass(edit self, strokes: [Stroke]) -> List<Text> {
+fn Studio.replies_to_pass(edit self, strokes: [QuickStroke]) -> List<Text> {
   commands = strokes.map(stroke => stroke.command())
     + ["play 100", "locate 0"]
     + List.filled_by(4, fader => "curve {fader} 0 100")
   commands.map(command => @ask(command))
 }
 
-type Passes = List<List<Stroke>> where it.size <= 4
+type Passes = List<List<QuickStroke>> where it.size <= 4
 
 test "a mix that's saved and loaded into a new song gives the same moves in every later pass" (
   before: Passes,

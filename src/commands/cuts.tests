@@ -136,13 +136,17 @@ test "an uncut opens its frames, and an undo cuts them again" {
 }
 
 test "presses that change nothing aren't a step to undo" {
-  var studio = studio_after(["song 1 100", "cut 0 0 5", "play 5"])
-  expect studio.ask("locate 0") == "ok 0:0:5"
-  studio.do(["loadcuts 0 10 100 10:20 20:30 50:100", "loadcuts 0 60 70", "load 0 100 0:400"])
-  expect studio.ask("cuts 0 0 100") == "ok 100 0:5 10:30 50:60 70:100"
-  expect studio.ask("cuts 0 25 55") == "ok 55 25:30 50:55"
-  studio.do(["cut 0 12 18", "uncut 0 30 50", "play 100"])
+  var studio = studio_after(["loadcuts 0 0 100 10:30 50:60", "cut 0 12 18", "uncut 0 30 50"])
+  studio.do(["play 100"])
   expect studio.ask("stop") == "ok"
+  expect studio.ask("undo") == "error nothing_to_undo"
+}
+
+test "a recorded cut stays when the moves, or the cuts of other frames, are loaded" {
+  var studio = studio_after(["cut 0 0 5", "play 5"])
+  expect studio.ask("locate 0") == "ok 0:0:5"
+  studio.do(["loadcuts 0 10 100 10:20", "load 0 100 0:400"])
+  expect studio.ask("cuts 0 0 100") == "ok 100 0:5 10:20"
   expect studio.ask("undo") == "error nothing_to_undo"
 }
 

@@ -1,4 +1,5 @@
 // Making groups, and riding them.
+import ../strokes { FaderBelow }
 import ./studio { Studio, studio_after, studio_with_group }
 
 // ## Riding into an end stop
@@ -185,11 +186,10 @@ test "a group can be changed while other fingers are down" {
   expect studio.ask("group 0 1 2 3") == "ok"
 }
 
-type Strip = Int where 0 <= it < 6
-type Members = List<Strip> where it.size <= 5
+type Members = List<FaderBelow<6>> where it.size <= 5
 
 test "whatever groups have been made and dissolved, a ride moves the members that were last named" (
-  requests: List<(Strip, Members)>,
+  requests: List<(FaderBelow<6>, Members)>,
 ) {
   var studio = studio_after(["song 6 2"]), master_of: List<Int?> = List.filled(6, none)
   for (master, members) in requests {
