@@ -32,11 +32,14 @@ data Touch {
 
 data Tap { action: Action, fader: FaderBelow<faders>, wait: Gap, held: (Gap, Gap) }
 
+// What's loaded before the first pass. Each sets a fader's level from a frame to the song's end.
+type Moves = List<(FaderBelow<faders>, Instant, Level)>
+
 // Fingers and presses are scripted before each stretch is played, and so also while others are
 // down. A snap may come between the scripting and the playing, and after a pass and its undos.
 data Leg { touches: List<Touch>, taps: List<Tap>, has_snap: Bool, frames: Gap }
 data Pass { start: Instant, legs: List<Leg>, legs_apart: LegsApart, undos: Undos, has_snap: Bool }
-data Session { moves: List<(FaderBelow<faders>, Instant, Level)>, passes: List<Pass> }
+data Session { moves: Moves, passes: List<Pass> }
 
 data Script {
   gesture: Gesture,
@@ -85,11 +88,11 @@ fn Desk.try_press(edit self, press: Press) -> Bool {
   true
 }
 
-fn desk_for(session: Session, speed: Speed) -> Desk {
+fn desk_for(moves: Moves, speed: Speed = 1) -> Desk {
   var desk = Desk(faders, length)
   desk.motor_speed = speed
   desk.recorder.group(0, [1])
-  for (fader, at, level) in session.moves {
+  for (fader, at, level) in moves {
     desk.recorder.load(fader, Page { moves: [Move { at, level: Setting(level) }], until: length })
   }
 
@@ -287,84 +290,99 @@ fn stretches_between(one: Version, other: Version) -> List<Stretch> {
   stretches
 }
 
-// ## The tests
+// ## The desk against the model
 
-fn Desk.expect_same_as(self, model: Model) {
-  expect @curves() == model.curves
-  expect @cuts() == model.cuts
-  expect @sliders().map(slider => Int(slider.position)) == model.sliders
-  expect @sliders().map(slider => slider.motion) == model.motions
+// Each step is taken on both, and they have to agree after it.
+type Twins { desk: Desk, model: Model, speed: Speed }
+
+fn Twins.expect_same(self) {
+  expect @desk.curves() == @model.curves
+  expect @desk.cuts() == @model.cuts
+  expect @desk.sliders().map(slider => Int(slider.position)) == @model.sliders
+  expect @desk.sliders().map(slider => slider.motion) == @model.motions
+}
+
+fn Twins.set_grouped(edit self, is_grouped: Bool) {
+  @model.is_grouped = is_grouped
+  @desk.recorder.group(0, if is_grouped { [1] } else { [] })
+}
+
+fn Twins.script(edit self, leg: Leg) {
+  position = @desk.recorder.position
+  for script in leg.touches.map(touch => touch.script(position)) {
+    expect @desk.try_script(script) == @model.try_script(script)
+  }
+
+  for press in leg.taps.map(tap => tap.press(position)) {
+    expect @desk.try_press(press) == @model.try_press(press)
+  }
 }
 
 // The desk snaps twice, and the model only once.
-fn snap_both(edit desk: Desk, edit model: Model) {
-  model.snap(desk.recorder.position)
+fn Twins.snap(edit self) {
+  @model.snap(@desk.recorder.position)
   for _ in 0..2 {
-    desk.snap()
-    desk.expect_same_as(model)
+    @desk.snap()
+    @expect_same()
   }
+}
+
+fn Twins.play(edit self, frames: Gap) {
+  from = @desk.recorder.position
+  until = min(from + frames, length)
+  @desk.play(until)
+  for frame in from..until {
+    @model.land(frame)
+    @model.record(frame)
+    @model.switch(frame)
+    @model.move_sliders(frame, @speed)
+  }
+
+  @expect_same()
+}
+
+// `before` is the mix that the pass began with.
+fn Twins.stop(edit self, before: Version) {
+  revised = @desk.stop()
+  @model.stop(@desk.recorder.position)
+  @expect_same()
+  expect revised == stretches_between(before, @model.version())
+  if @model.version() != before { @model.history.push(before) }
+}
+
+fn Twins.undo(edit self) {
+  if @model.history.pop() is some(restored) {
+    expect @desk.recorder.undo() == stretches_between(restored, @model.version())
+    @model.curves = restored.curves
+    @model.cuts = restored.cuts
+  } else {
+    expect @desk.recorder.undo() fails :nothing_to_undo
+  }
+
+  @expect_same()
+}
+
+fn Twins.play_pass(edit self, pass: Pass) {
+  before = @model.version()
+  _ = @desk.locate(pass.start / 2)
+  for index, leg in pass.legs {
+    if index == 0 or index == pass.legs_apart { @set_grouped(index >= pass.legs_apart) }
+    @script(leg)
+    if leg.has_snap { @snap() }
+    @play(leg.frames)
+  }
+
+  @stop(before)
+  for _ in 0..pass.undos { @undo() }
+  if pass.has_snap { @snap() }
 }
 
 // Plays a session on a desk and on the model, and returns the desk's curves.
 fn play_on_both(session: Session, speed: Speed) -> List<List<Int>> {
-  var desk = desk_for(session, speed)
-  var model = Model { curves: desk.curves() }
-  for pass in session.passes.first_items(6) {
-    before = model.version()
-    _ = desk.locate(pass.start / 2)
-    for index, leg in pass.legs {
-      if index == 0 or index == pass.legs_apart {
-        model.is_grouped = index >= pass.legs_apart
-        desk.recorder.group(0, if model.is_grouped { [1] } else { [] })
-      }
-
-      from = desk.recorder.position
-      for touch in leg.touches {
-        script = touch.script(from)
-        expect desk.try_script(script) == model.try_script(script)
-      }
-
-      for tap in leg.taps {
-        press = tap.press(from)
-        expect desk.try_press(press) == model.try_press(press)
-      }
-
-      if leg.has_snap { snap_both(edit desk, edit model) }
-
-      until = min(from + leg.frames, length)
-      desk.play(until)
-      for frame in from..until {
-        model.land(frame)
-        model.record(frame)
-        model.switch(frame)
-        model.move_sliders(frame, speed)
-      }
-
-      desk.expect_same_as(model)
-    }
-
-    revised = desk.stop()
-    model.stop(desk.recorder.position)
-    desk.expect_same_as(model)
-    expect revised == stretches_between(before, model.version())
-    if model.version() != before { model.history.push(before) }
-
-    for _ in 0..pass.undos {
-      if model.history.pop() is some(restored) {
-        expect desk.recorder.undo() == stretches_between(restored, model.version())
-        model.curves = restored.curves
-        model.cuts = restored.cuts
-      } else {
-        expect desk.recorder.undo() fails :nothing_to_undo
-      }
-
-      desk.expect_same_as(model)
-    }
-
-    if pass.has_snap { snap_both(edit desk, edit model) }
-  }
-
-  desk.curves()
+  desk = desk_for(session.moves, speed)
+  var twins = Twins { desk, model: Model { curves: desk.curves() }, speed }
+  for pass in session.passes.first_items(6) { twins.play_pass(pass) }
+  twins.desk.curves()
 }
 
 test "a desk agrees with the model, and records the same however slow its motors are" (
@@ -373,6 +391,8 @@ test "a desk agrees with the model, and records the same however slow its motors
 ) {
   expect play_on_both(session, speed) == play_on_both(session, 1)
 }
+
+// ## Rules that need no model
 
 // Returns the curves after a pass that has just these fingers.
 fn curves_after(take desk: Desk, scripts: [Script]) -> List<List<Int>> {
@@ -383,10 +403,10 @@ fn curves_after(take desk: Desk, scripts: [Script]) -> List<List<Int>> {
 
 // This knows of no order among the fingers. It compares a pass with the same pass less one finger.
 test "a finger starts from what the others left, and moves as fast as its script says" (
-  moves: List<(FaderBelow<faders>, Instant, Level)>,
+  moves: Moves,
   touches: List<(Instant, Touch)>,
 ) {
-  desk = desk_for(Session { moves, passes: [] }, 1)
+  desk = desk_for(moves)
   var trial = copy desk, scripts = List<Script>()
   for (start, touch) in touches {
     script = touch.script(start / 2)
@@ -420,16 +440,16 @@ test "a finger starts from what the others left, and moves as fast as its script
   }
 }
 
-// This needs no model either. It compares a pass with the same pass less its rides, and fader 2,
-// which no finger touches, shows how far they go.
+// This compares a pass with the same pass less its rides. Fader 2, which no finger touches, shows
+// how far they go.
 test "a ride moves each member as far as its master, trimmed or not, whenever the group was made" (
-  moves: List<(FaderBelow<faders>, Instant, Level)>,
+  moves: Moves,
   was_grouped: Bool,
   legs: (Gap, Gap, Instant),
   touches: List<(Gap, Touch)>,
   rides: List<(Gap, Touch)>,
 ) {
-  var unridden = desk_for(Session { moves, passes: [] }, 1), writes = List<Script>()
+  var unridden = desk_for(moves), writes = List<Script>()
   for (start, touch) in touches {
     gesture: Gesture = if touch.gesture is :write { :write } else { :trim }
     script = Touch { ..touch, gesture, fader: min(touch.fader, 1) }.script(2 * start - 2)
@@ -470,8 +490,7 @@ test "a change to a steady level starts from that level, and returns to it in ev
   touch: Touch,
   stop_at: Instant,
 ) {
-  var desk =
-    desk_for(Session { moves: [(0, 0, level), (1, 0, level), (2, 0, level)], passes: [] }, 1)
+  var desk = desk_for([(0, 0, level), (1, 0, level), (2, 0, level)])
   script = touch.script(0)
   expect desk.try_script(script)
   desk.play(stop_at)
@@ -486,13 +505,12 @@ test "a change to a steady level starts from that level, and returns to it in ev
   expect curve[length - 1] == level
 }
 
-// This needs no model. It plays the same passes on three desks, and leaves out one's presses and
-// another's fingers.
+// This plays the same passes on three desks, and leaves out one's presses and another's fingers.
 test "presses make no difference to the moves or the sliders, nor fingers to the cuts" (
   session: Session,
   speed: Speed,
 ) {
-  var both = desk_for(session, speed), no_presses = copy both, no_fingers = copy both
+  var both = desk_for(session.moves, speed), no_presses = copy both, no_fingers = copy both
   for pass in session.passes.first_items(6) {
     _ = (
       both.locate(pass.start / 2),
@@ -523,9 +541,9 @@ test "presses make no difference to the moves or the sliders, nor fingers to the
 
 // ## A fader that's in no group
 //
-// These look only at its levels, which are all that the studio hears or can save.
+// These look only at its levels within the end stops, which are what `curve` gives.
 
-fn Desk.heard(self) -> List<Level> {
+fn Desk.loner_levels(self) -> List<Level> {
   List.filled_by(length, frame => @recorder.mix.level(loner, frame))
 }
 
@@ -536,12 +554,12 @@ fn Touch.script_on_loner(self, position: Int) -> Script {
 }
 
 test "saving a lone fader's curve and loading it again makes no difference to the next pass" (
-  moves: List<(FaderBelow<faders>, Instant, Level)>,
+  moves: Moves,
   passes: List<List<(Instant, Touch)>>,
 ) {
-  var desk = desk_for(Session { moves, passes: [] }, 1)
+  var desk = desk_for(moves)
   for touches in passes.first_items(6) {
-    var restored = desk_for(Session { moves: [], passes: [] }, 1)
+    var restored = desk_for([])
     restored.recorder.load(loner, desk.recorder.mix.page(loner, 0, length, length))
     for (start, touch) in touches {
       script = touch.script_on_loner(start / 2)
@@ -550,7 +568,7 @@ test "saving a lone fader's curve and loading it again makes no difference to th
 
     desk.play(length)
     restored.play(length)
-    expect desk.heard() == restored.heard()
+    expect desk.loner_levels() == restored.loner_levels()
     _ = desk.locate(0)
   }
 }
@@ -559,14 +577,14 @@ test "a lone fader is heard to return to a steady level in even steps" (
   level: Level,
   touch: Touch,
 ) {
-  var desk = desk_for(Session { moves: [(loner, 0, level)], passes: [] }, 1)
+  var desk = desk_for([(loner, 0, level)])
   script = touch.script_on_loner(0)
   expect desk.try_script(script)
   desk.play(length)
 
-  heard = desk.heard()
-  steepest = (heard[script.until] - level).abs().ceil_div(script.blend)
+  levels = desk.loner_levels()
+  steepest = (levels[script.until] - level).abs().ceil_div(script.blend)
   for frame in script.until..length - 1 {
-    expect (heard[frame + 1] - heard[frame]).abs() <= steepest
+    expect (levels[frame + 1] - levels[frame]).abs() <= steepest
   }
 }
