@@ -1,6 +1,6 @@
 // Carries out requests, and words their replies.
 import ./desk { Desk }
-import ./mix { Page, Stretch }
+import ./mix { Stretch }
 import ./protocol { Command, Request }
 import ./refusal { Refusal }
 
@@ -35,12 +35,10 @@ fn run(edit song: Desk?, command: Command) -> List<Text> fails Refusal {
       opened(edit song).recorder.load(fader, page)
       []
     }
-    :curve(fader, from, until) =>
-      list_moves(opened(edit song).recorder.mix.page(fader, from, until, moves_per_page, :moves))
-    :heard(fader, from, until) =>
-      list_moves(opened(edit song).recorder.mix.page(fader, from, until, moves_per_page, :heard))
-    :travel(fader, from, until) =>
-      list_moves(opened(edit song).recorder.mix.page(fader, from, until, moves_per_page, :travel))
+    :show(view, fader, from, until) => {
+      page = opened(edit song).recorder.mix.page(fader, from, until, moves_per_page, view)
+      ["{page.until}"] + page.moves.map(move => "{move.at}:{move.level}")
+    }
     :load_cuts(fader, page) => {
       opened(edit song).recorder.load_cuts(fader, page)
       []
@@ -87,10 +85,6 @@ fn run(edit song: Desk?, command: Command) -> List<Text> fails Refusal {
 fn opened(edit song: Desk?) -> edit Desk fails Refusal {
   edit desk = song else fail :no_song
   desk
-}
-
-fn list_moves(page: Page) -> List<Text> {
-  ["{page.until}"] + page.moves.map(move => "{move.at}:{move.level}")
 }
 
 fn describe(stretch: Stretch) -> Text { "{stretch.fader}:{stretch.from}:{stretch.until}" }

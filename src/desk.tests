@@ -560,7 +560,7 @@ test "saving a lone fader's curve and loading it again makes no difference to th
   var desk = desk_for(moves)
   for touches in passes.first_items(6) {
     var restored = desk_for([])
-    restored.recorder.load(loner, desk.recorder.mix.page(loner, 0, length, length))
+    restored.recorder.load(loner, desk.recorder.mix.page(loner, 0, length, length, :curve))
     for (start, touch) in touches {
       script = touch.script_on_loner(start / 2)
       expect desk.try_script(script) == restored.try_script(script)

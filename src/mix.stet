@@ -13,10 +13,10 @@ pub data Move { at: Frame, level: Setting }
 // The moves that make up a curve, from the first one's frame to just before `until`.
 pub data Page { moves: List<Move>, until: Frame }
 
-// What a page shows of a curve.
+// What a page shows of a curve. Each has the name of the command that asks for it.
 pub type View =
   | travel  // All that the console remembers, as far past the end stops as it goes.
-  | moves   // That, within the end stops.
+  | curve   // That, within the end stops.
   | heard   // That, with silence under each cut.
 
 // A stretch of the song, on one fader.
@@ -80,7 +80,7 @@ spec fn Mix.curve_in(self, view: View, fader: Fader) -> [Setting] {
   curve = @curves.get(fader) else return []
   match view {
     :travel => curve.value
-    :moves => curve.value.map(setting => setting.clamp(0, 1023))
+    :curve => curve.value.map(setting => setting.clamp(0, 1023))
     :heard => range_list(0, @length).map(frame => if @cut_at(fader, frame) {
       Setting(0)
     } else {
@@ -165,7 +165,7 @@ pub fn Mix.page(
   from: Frame,
   until: Frame,
   max_moves: Size,
-  view: View = :moves,
+  view: View,
 ) -> Page {
   claim succeeds == (fader < @faders() and from < until <= @length)
   claim if succeeds and max_moves > 0 {
@@ -185,7 +185,7 @@ pub fn Mix.page(
     level: Setting = match view {
       :travel => @setting(fader, at)
       :heard if @is_cut(fader, at) => 0
-      :moves | :heard => Setting(@level(fader, at))
+      :curve | :heard => Setting(@level(fader, at))
     }
 
     if moves.last()?.level == level { continue }

@@ -13,7 +13,7 @@ test "a curve that's read in pages of any size, and loaded again, has the same l
   var mix = Mix(2, levels.size), from = 0
   mix.load(0, Page { moves, until: levels.size })
   while from < levels.size {
-    page = mix.page(0, from, levels.size, moves_per_page)
+    page = mix.page(0, from, levels.size, moves_per_page, :curve)
     expect page.moves.size <= moves_per_page
     mix.load(1, page)
     from = page.until

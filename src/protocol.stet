@@ -1,6 +1,6 @@
 // Reads requests. README.md describes them.
 import ./finger { Finger, Gesture, Waypoint }
-import ./mix { Cut, CutPage, Move, Page }
+import ./mix { Cut, CutPage, Move, Page, View }
 import ./press { Action, Press }
 import ./refusal { Refusal }
 import ./units { Blend, Fader, FaderCount, Frame, Level, Offset, Setting, SongLength, Speed }
@@ -13,9 +13,7 @@ pub data Request { id: Int, text: [u8] }
 pub type Command =
   | song(faders: FaderCount, length: SongLength)
   | load(fader: Fader, page: Page)
-  | curve(fader: Fader, from: Frame, until: Frame)
-  | heard(fader: Fader, from: Frame, until: Frame)
-  | travel(fader: Fader, from: Frame, until: Frame)
+  | show(view: View, fader: Fader, from: Frame, until: Frame)
   | load_cuts(fader: Fader, page: CutPage)
   | cuts(fader: Fader, from: Frame, until: Frame)
   | play(until: Frame)
@@ -39,50 +37,86 @@ pub fn parse_request(datagram: [u8]) -> Request? {
 pub fn parse_command(text: [u8]) -> Command fails Refusal {
   if text.size > max_request_size { fail :too_large }
   words = (text.utf8() else fail :unknown_command).words().list()
-  match words[..] {
-    ["song", faders, length] => :song(
-      FaderCount.of(parse_number(faders)) else fail :bad_arguments,
-      SongLength.of(parse_number(length)) else fail :bad_arguments,
-    )
-    ["load", fader, until, ..] => :load(parse_fader(fader), Page {
-      moves: words[3..].map(parse_move),
-      until: parse_frame(until),
-    })
-    ["loadtravel", fader, until, ..] => :load(parse_fader(fader), Page {
-      moves: words[3..].map(parse_travel),
-      until: parse_frame(until),
-    })
-    ["curve", fader, from, until] =>
-      :curve(parse_fader(fader), parse_frame(from), parse_frame(until))
-    ["heard", fader, from, until] =>
-      :heard(parse_fader(fader), parse_frame(from), parse_frame(until))
-    ["travel", fader, from, until] =>
-      :travel(parse_fader(fader), parse_frame(from), parse_frame(until))
-    ["loadcuts", fader, from, until, ..] => :load_cuts(parse_fader(fader), CutPage {
-      from: parse_frame(from),
-      until: parse_frame(until),
-      cuts: words[4..].map(parse_cut),
-    })
-    ["cuts", fader, from, until] => :cuts(parse_fader(fader), parse_frame(from), parse_frame(until))
-    ["play", until] => :play(parse_frame(until))
-    ["locate", frame] => :locate(parse_frame(frame))
-    ["stop"] => :stop
-    ["undo"] => :undo
-    ["group", master, ..] => :group(parse_fader(master), words[2..].map(parse_fader))
-    [name, ..] if Gesture.from_name(name) is some(gesture) =>
-      :finger(parse_finger(gesture, words[1..]))
-    [name, ..] if Action.from_name(name) is some(action) => :press(parse_press(action, words[1..]))
-    ["motors", speed] => :motors(Speed.of(parse_number(speed)) else fail :bad_arguments)
-    ["sliders"] => :sliders
-    ["snap"] => :snap
-    [name, ..] if is_command(name) => fail :bad_arguments
+  [name, ..] = words else fail :unknown_command
+  arguments = words[1..]
+  match name {
+    "song" => parse_song(arguments)
+    "load" => parse_load(arguments, parse_move)
+    "loadtravel" => parse_load(arguments, parse_travel)
+    _ if View.from_name(name) is some(view) => {
+      (fader, from, until) = parse_stretch(arguments)
+      :show(view, fader, from, until)
+    }
+    "loadcuts" => parse_load_cuts(arguments)
+    "cuts" => {
+      (fader, from, until) = parse_stretch(arguments)
+      :cuts(fader, from, until)
+    }
+    "play" => :play(parse_frame(only_one(arguments)))
+    "locate" => :locate(parse_frame(only_one(arguments)))
+    "stop" => with_none(arguments, :stop)
+    "undo" => with_none(arguments, :undo)
+    "group" => parse_group(arguments)
+    _ if Gesture.from_name(name) is some(gesture) => :finger(parse_finger(gesture, arguments))
+    _ if Action.from_name(name) is some(action) => {
+      (fader, from, until) = parse_stretch(arguments)
+      :press(Press(action, fader, from, until))
+    }
+    "motors" => :motors(Speed.of(parse_number(only_one(arguments))) else fail :bad_arguments)
+    "sliders" => with_none(arguments, :sliders)
+    "snap" => with_none(arguments, :snap)
     else => fail :unknown_command
   }
 }
 
-fn is_command(name: Str) -> Bool {
-  name is "song" | "load" | "curve" | "play" | "locate" | "stop" | "undo" | "group" | "motors"
-    | "sliders" | "loadcuts" | "cuts" | "heard" | "snap" | "travel" | "loadtravel"
+fn with_none(arguments: [Str], take command: Command) -> Command {
+  if arguments.is_empty() { command } else { fail Refusal.bad_arguments }
+}
+
+fn only_one(arguments: [Str]) -> Str {
+  [argument] = arguments else fail Refusal.bad_arguments
+  argument
+}
+
+fn parse_song(arguments: [Str]) -> Command {
+  [faders, length] = arguments else fail Refusal.bad_arguments
+  :song(
+    FaderCount.of(parse_number(faders)) else fail Refusal.bad_arguments,
+    SongLength.of(parse_number(length)) else fail Refusal.bad_arguments,
+  )
+}
+
+fn parse_load(arguments: [Str], parse: fn(Str) -> Move fails Refusal) -> Command {
+  [fader, until, ..] = arguments else fail Refusal.bad_arguments
+  :load(parse_fader(fader), Page { moves: arguments[2..].map(parse), until: parse_frame(until) })
+}
+
+fn parse_load_cuts(arguments: [Str]) -> Command {
+  (fader, from, until) = parse_stretch(arguments.first_items(3))
+  :load_cuts(fader, CutPage { from, until, cuts: arguments[3..].map(parse_cut) })
+}
+
+fn parse_group(arguments: [Str]) -> Command {
+  [master, ..] = arguments else fail Refusal.bad_arguments
+  :group(parse_fader(master), arguments[1..].map(parse_fader))
+}
+
+fn parse_finger(gesture: Gesture, arguments: [Str]) -> Finger {
+  [fader, from, until, blend, ..] = arguments else fail Refusal.bad_arguments
+  Finger(
+    gesture,
+    parse_fader(fader),
+    parse_frame(from),
+    parse_frame(until),
+    Blend.of(parse_number(blend)) else fail Refusal.bad_arguments,
+    arguments[4..].map(parse_waypoint),
+  )
+}
+
+// Reads FADER FROM UNTIL.
+fn parse_stretch(arguments: [Str]) -> (Fader, Frame, Frame) {
+  [fader, from, until] = arguments else fail Refusal.bad_arguments
+  (parse_fader(fader), parse_frame(from), parse_frame(until))
 }
 
 fn parse_number(word: Str) -> Int { word.to_int() else fail Refusal.bad_arguments }
@@ -116,21 +150,4 @@ fn parse_cut(word: Str) -> Cut {
 fn parse_waypoint(word: Str) -> Waypoint {
   (at, value) = parse_pair(word)
   Waypoint { at, value: Offset.of(value) else fail Refusal.bad_arguments }
-}
-
-fn parse_finger(gesture: Gesture, words: [Str]) -> Finger {
-  [fader, from, until, blend, ..] = words else fail Refusal.bad_arguments
-  Finger(
-    gesture,
-    parse_fader(fader),
-    parse_frame(from),
-    parse_frame(until),
-    Blend.of(parse_number(blend)) else fail Refusal.bad_arguments,
-    words[4..].map(parse_waypoint),
-  )
-}
-
-fn parse_press(action: Action, words: [Str]) -> Press {
-  [fader, from, until] = words else fail Refusal.bad_arguments
-  Press(action, parse_fader(fader), parse_frame(from), parse_frame(until))
 }

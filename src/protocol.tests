@@ -12,10 +12,10 @@ test "each number in a request reaches its own place in the command" (
   speed: Speed,
 ) {
   expect parse_command("song {faders} {length}") == :song(faders, length)
-  expect parse_command("curve {fader} {first} {second}") == :curve(fader, first, second)
+  expect parse_command("curve {fader} {first} {second}") == :show(:curve, fader, first, second)
   expect parse_command("cuts {fader} {first} {second}") == :cuts(fader, first, second)
-  expect parse_command("heard {fader} {first} {second}") == :heard(fader, first, second)
-  expect parse_command("travel {fader} {first} {second}") == :travel(fader, first, second)
+  expect parse_command("heard {fader} {first} {second}") == :show(:heard, fader, first, second)
+  expect parse_command("travel {fader} {first} {second}") == :show(:travel, fader, first, second)
   expect parse_command("play {first}") == :play(first)
   expect parse_command("locate {first}") == :locate(first)
   expect parse_command("motors {speed}") == :motors(speed)
