@@ -37,7 +37,7 @@ fn run(edit song: Desk?, command: Command) -> List<Text> fails Refusal {
     }
     :show(view, fader, from, until) => {
       page = opened(edit song).recorder.mix.page(fader, from, until, moves_per_page, view)
-      ["{page.until}"] + page.moves.map(move => "{move.at}:{move.level}")
+      ["{page.until}"] + page.moves.map(move => "{move.at}:{move.setting}")
     }
     :load_cuts(fader, page) => {
       opened(edit song).recorder.load_cuts(fader, page)

@@ -93,7 +93,7 @@ fn desk_for(moves: Moves, speed: Speed = 1) -> Desk {
   desk.motor_speed = speed
   desk.recorder.group(0, [1])
   for (fader, at, level) in moves {
-    desk.recorder.load(fader, Page { moves: [Move { at, level: Setting(level) }], until: length })
+    desk.recorder.load(fader, Page { moves: [Move { at, setting: Setting(level) }], until: length })
   }
 
   desk

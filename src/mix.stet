@@ -7,8 +7,8 @@ import ./press { Press }
 import ./refusal { Refusal }
 import ./units { Fader, FaderCount, Frame, Level, Setting, SongLength, level_of, max_faders }
 
-// The fader is at `level`, which may be past an end stop, from the frame `at` until its next move.
-pub data Move { at: Frame, level: Setting }
+// The fader has this setting from the frame `at` until its next move.
+pub data Move { at: Frame, setting: Setting }
 
 // The moves that make up a curve, from the first one's frame to just before `until`.
 pub data Page { moves: List<Move>, until: Frame }
@@ -71,8 +71,8 @@ pub fn Mix.level(self, fader: Size, frame: Frame) -> Level {
   level_of(@setting(fader, frame))
 }
 
-// Whether a fader's curve has each of a page's levels, from that move until the next.
-pub spec fn Mix.sounds_like(self, fader: Fader, page: Page, view: View) -> Bool {
+// Whether a fader's curve has each of a page's settings, from that move until the next.
+pub spec fn Mix.moves_like(self, fader: Fader, page: Page, view: View) -> Bool {
   fader < @curves.size and describes(page.moves, page.until, @curve_in(view, fader))
 }
 
@@ -96,12 +96,12 @@ spec fn describes(moves: [Move], until: Int, curve: [Setting]) -> Bool {
 }
 
 spec fn is_held(curve: [Setting], move: Move, until: Int) -> Bool {
-  move.at < until <= curve.size and every frame in move.at..until { curve[frame] == move.level }
+  move.at < until <= curve.size and every frame in move.at..until { curve[frame] == move.setting }
 }
 
 // Whether a fader now has a page's settings, and the cuts and all the other moves are as they were.
 pub spec fn Mix.has_loaded(self, before: Mix, fader: Fader, page: Page) -> Bool {
-  @sounds_like(fader, page, :travel)
+  @moves_like(fader, page, :travel)
     and @switches == before.switches
     and every other in 0..@faders() {
       every frame in 0..@length {
@@ -141,7 +141,7 @@ pub fn Mix.load(edit self, fader: Fader, page: Page) {
     for index, move in page.moves {
       invariant every done in 0..index { is_held(curve, page.moves[done], page.end_of_move(done)) }
 
-      for frame in move.at..page.end_of_move(index) { curve[frame] = move.level }
+      for frame in move.at..page.end_of_move(index) { curve[frame] = move.setting }
     }
   })
 }
@@ -169,7 +169,7 @@ pub fn Mix.page(
 ) -> Page {
   claim succeeds == (fader < @faders() and from < until <= @length)
   claim if succeeds and max_moves > 0 {
-    @sounds_like(fader, result, view)
+    @moves_like(fader, result, view)
       and result.moves.first()?.at == from
       and (result.until == until or (result.until < until and result.moves.size == max_moves))
   }
@@ -182,15 +182,15 @@ pub fn Mix.page(
     invariant describes(moves, at, @curve_in(view, fader))
     invariant if at == from { moves.is_empty() } else { moves.first()?.at == from }
 
-    level: Setting = match view {
+    setting: Setting = match view {
       :travel => @setting(fader, at)
       :heard if @is_cut(fader, at) => 0
       :curve | :heard => Setting(@level(fader, at))
     }
 
-    if moves.last()?.level == level { continue }
+    if moves.last()?.setting == setting { continue }
     if moves.size == max_moves { return Page { moves, until: at } }
-    moves.push(Move { at, level })
+    moves.push(Move { at, setting })
   }
 
   Page { moves, until }

@@ -4,9 +4,9 @@ test "a curve that's read in pages of any size, and loaded again, has the same l
   holds: List<(Short, Level)>,
   moves_per_page: Short,
 ) {
-  var levels: List<Level> = [7], moves: List<Move> = [Move { at: 0, level: 7 }]
+  var levels: List<Level> = [7], moves: List<Move> = [Move { at: 0, setting: 7 }]
   for (frames, level) in holds {
-    moves.push(Move { at: levels.size, level: Setting(level) })
+    moves.push(Move { at: levels.size, setting: Setting(level) })
     levels.grow_by(frames, level)
   }
 

@@ -133,13 +133,13 @@ fn parse_pair(word: Str) -> (Frame, Int) {
 
 fn parse_move(word: Str) -> Move {
   (at, level) = parse_pair(word)
-  Move { at, level: Setting(Level.of(level) else fail Refusal.bad_arguments) }
+  Move { at, setting: Setting(Level.of(level) else fail Refusal.bad_arguments) }
 }
 
 // Reads a move that may be past an end stop.
 fn parse_travel(word: Str) -> Move {
-  (at, level) = parse_pair(word)
-  Move { at, level: Setting.of(level) else fail Refusal.bad_arguments }
+  (at, setting) = parse_pair(word)
+  Move { at, setting: Setting.of(setting) else fail Refusal.bad_arguments }
 }
 
 fn parse_cut(word: Str) -> Cut {

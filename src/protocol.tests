@@ -31,13 +31,13 @@ test "a load has every move that was sent" (
   until: Frame,
   levels: Few<(Frame, Level)>,
 ) {
-  moves = levels.map(((at, level)) => Move { at, level: Setting(level) })
-  text = "load {fader} {until} {moves.map(move => "{move.at}:{move.level}").join(" ")}"
+  moves = levels.map(((at, level)) => Move { at, setting: Setting(level) })
+  text = "load {fader} {until} {moves.map(move => "{move.at}:{move.setting}").join(" ")}"
   expect parse_command(text) == :load(fader, Page { moves, until })
 }
 
 test "a loadtravel has every move that was sent" (fader: Fader, until: Frame, moves: Few<Move>) {
-  text = "loadtravel {fader} {until} {moves.map(move => "{move.at}:{move.level}").join(" ")}"
+  text = "loadtravel {fader} {until} {moves.map(move => "{move.at}:{move.setting}").join(" ")}"
   expect parse_command(text) == :load(fader, Page { moves, until })
 }
 

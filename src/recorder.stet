@@ -11,7 +11,7 @@ import ./press { Action, Press }
 import ./refusal { Refusal }
 import ./units { Fader, FaderCount, Frame, SongLength, max_faders, max_frames }
 
-const max_fingers = 4096  // In one pass, counting presses.
+const max_fingers_and_presses = 4096  // In one pass.
 const max_undo_depth = 100
 const max_settings_kept_for_undo = 4 * max_faders * max_frames  // About 550 MB, with their cuts.
 
@@ -124,7 +124,7 @@ fn Recorder.check_nothing_has_landed(self) {
 }
 
 fn Recorder.check_pass_has_room(self) {
-  if @fingers.size + @presses.size >= max_fingers { fail Refusal.too_many_fingers }
+  if @fingers.size + @presses.size >= max_fingers_and_presses { fail Refusal.too_many_fingers }
 }
 
 // An undo never goes back past a load, since that would lose what was loaded.

@@ -43,12 +43,12 @@ fn heard_step(mix: Mix, fader: Fader, frame: Frame) -> Int {
 }
 
 // How far the earlier pass and the fingers at work could move a fader from each frame to the next.
-// No finger has further to go than the whole travel, the earlier excess, and what the others add.
+// No finger has further to go than from stop to stop, the earlier travel, and what the others add.
 fn step_limits(fingers: [Finger], earlier: Mix, fader: Fader) -> List<Int> {
   settings = List.filled_by(length, frame => Int(earlier.setting(fader, frame)))
-  excess = settings.map(setting => (setting - setting.clamp(0, 1023)).abs()).max() else 0
+  travel = settings.map(setting => (setting - setting.clamp(0, 1023)).abs()).max() else 0
   on_fader = fingers.filter(finger => finger.gesture is :ride or finger.fader == fader)
-  furthest = 1023 * (1 + on_fader.count(finger => finger.gesture is not :write)) + excess
+  furthest = 1023 * (1 + on_fader.count(finger => finger.gesture is not :write)) + travel
   List.filled_by(length - 1, frame => {
     at_work = on_fader.count(finger => finger.from <= frame < finger.until + finger.blend)
     (settings[frame + 1] - settings[frame]).abs() + at_work * (furthest / beat + 2)
@@ -61,8 +61,8 @@ test "no join has a jump, even one that an end stop hides until the group is rid
   passes: Passes,
 ) {
   var recorder = Recorder(2, length)
-  recorder.load(0, Page { moves: [Move { at: 0, level: Setting(levels.0) }], until: length })
-  recorder.load(1, Page { moves: [Move { at: 0, level: Setting(levels.1) }], until: length })
+  recorder.load(0, Page { moves: [Move { at: 0, setting: Setting(levels.0) }], until: length })
+  recorder.load(1, Page { moves: [Move { at: 0, setting: Setting(levels.1) }], until: length })
   recorder.group(0, [1])
   recorder.shift_group(push)
 

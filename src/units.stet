@@ -11,17 +11,18 @@ pub type FaderCount = Int where 1 <= it <= max_faders
 pub type Frame = Int where 0 <= it <= max_frames
 pub type SongLength = Int where 1 <= it <= max_frames
 
-// A place along a slider's travel. Equal distances are equal steps in decibels.
+// A place between a slider's end stops. Equal distances are equal steps in decibels.
 pub type Level = Int where 0 <= it <= top
 
 // How far a motor can move its slider in one frame.
 pub type Speed = Int where 1 <= it <= top
 
-// A distance along the travel, up or down.
+// A number of levels, up or down.
 pub type Offset = Int where -top <= it <= top
 
 // Where a fader would be if it had no end stops. Curves hold these, and not Levels, so that a group
-// that's pushed past a stop comes back to the right place. There's room for 30 times the travel.
+// that's pushed past a stop comes back to the right place. The distance past the stop is called
+// travel, and there's room for 30 times the distance between the stops.
 pub type Setting = i16
 
 // How many frames a change takes to fade back into the earlier pass.

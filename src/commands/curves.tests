@@ -122,7 +122,7 @@ test "the longest page of travel can be loaded again" {
   expect studio.ask("travel 126 359000 359500") == "ok {page}"
 }
 
-test "a load replaces the excess in just the stretch that it covers" {
+test "a load replaces the travel in just the stretch that it covers" {
   var studio =
     studio_after(["loadtravel 0 100 0:2000", "{each("load", "loadtravel")} 0 40 20:1023"])
   expect studio.ask("travel 0 0 100") == "ok 100 0:2000 20:1023 40:2000"
