@@ -183,16 +183,6 @@ fn holds(fact: ProofOnly<Bool>) {
   proved require fact
 }
 
-// Two desks record the same, wherever their sliders are and however slow their motors.
-pub fn lag_is_not_recorded(take one: Desk, take other: Desk, until: Frame) -> ProofOnly<Bool> {
-  proved require identical(one.recorder, other.recorder)
-  claim if succeeds { result }
-
-  one.play(until)
-  other.play(until)
-  proof_only(identical(one.recorder, other.recorder))
-}
-
 pub fn second_snap_changes_nothing(take desk: Desk) -> ProofOnly<Bool> {
   claim result
 

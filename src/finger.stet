@@ -181,7 +181,7 @@ pub fn Finger.slider_position(self, grabbed_at: Level, frame: Frame) -> Level {
 
 // What a ride or a trim adds at a frame, if no end stop holds it back. It's the same for every
 // fader that the finger moves.
-pub fn Finger.offset(self, frame: Frame) -> Int {
+fn Finger.offset(self, frame: Frame) -> Int {
   proved require @from <= frame < @blend_end()
 
   @faded(@path_value(0, frame), frame)

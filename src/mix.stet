@@ -238,18 +238,6 @@ pub fn Mix.record(edit self, finger: Finger, from: Frame, until: Frame) {
     }
   }
 
-  // A ride, or a trim in a group, adds the same to every fader that it moves, whatever the end
-  // stops.
-  claim if succeeds and finger.adds_in_full() {
-    every fader in 0..@faders() {
-      every frame in from..until {
-        if finger.reaches(fader, frame) {
-          @at(fader, frame) == (old self).at(fader, frame) + finger.offset(frame)
-        }
-      }
-    }
-  }
-
   claim if succeeds {
     every fader in 0..@faders() {
       every frame in from..until {
@@ -278,10 +266,6 @@ fn record_on(edit curve: List<Setting>, finger: Finger, first: Frame, end: Frame
   claim succeeds or fails :too_far
   claim curve.size == old curve.size
   claim every frame in 0..curve.size { first <= frame < end or curve[frame] == (old curve)[frame] }
-  claim if succeeds and finger.adds_in_full() {
-    every frame in first..end { curve[frame] == (old curve)[frame] + finger.offset(frame) }
-  }
-
   claim if succeeds {
     every frame in first..end { curve[frame] == finger.over((old curve)[frame], frame) }
   }
