@@ -128,7 +128,7 @@ pub fn saved_cuts_load_again(
 pub fn Mix.record_press(edit self, press: Press, from: Frame, until: Frame) {
   proved require until <= @length
   claim @has_moves_of(old self)
-  claim press.from < until or self == old self
+  claim press.passage.from < until or self == old self
   claim every fader in 0..@faders() {
     every frame in 0..@length {
       @cut_at(fader, frame)
@@ -140,12 +140,12 @@ pub fn Mix.record_press(edit self, press: Press, from: Frame, until: Frame) {
     }
   }
 
-  first = max(from, press.from)
-  end = min(until, press.until)
+  first = max(from, press.passage.from)
+  end = min(until, press.passage.until)
   if first >= end { return }
 
   for fader, edit switch in @switches {
-    if press.switches(fader) {
+    if press.passage.acts_on(fader) {
       switch.edit_value(is_cut => is_cut[first..end].fill(press.action is not :uncut))
     }
   }

@@ -31,7 +31,7 @@ pub spec fn Desk.senses_its_fingers(self) -> Bool {
 
 spec fn senses(slider: Slider, fader: Fader, fingers: [Finger], position: Frame) -> Bool {
   (slider.motion is :touched) == any finger in fingers {
-    finger.fader == fader and finger.from < position <= finger.until
+    finger.passage.fader == fader and finger.passage.from < position <= finger.passage.until
   }
 }
 
@@ -45,7 +45,8 @@ spec fn has_yielded(
   until: Frame,
 ) -> Bool {
   every finger in fingers {
-    if finger.fader == fader and finger.from <= from < until <= finger.until {
+    if finger.passage.fader == fader
+        and finger.passage.from <= from < until <= finger.passage.until {
       slider.has_followed(finger, before, from, until - 1)
     }
   }
@@ -97,7 +98,9 @@ fn catch_up(edit slider: Slider, fader: Fader, recorder: Recorder, from: Frame, 
 
   // This copies their scripts, so it leaves out those that aren't down in these frames.
   fingers = recorder.fingers.filter(
-    finger => finger.fader == fader and finger.from < recorder.position and from < finger.until
+    finger => finger.passage.fader == fader
+      and finger.passage.from < recorder.position
+      and from < finger.passage.until
   )
   for frame in from..recorder.position {
     invariant has_yielded(slider, old slider, fader, recorder.fingers, from, frame)
@@ -123,7 +126,7 @@ fn catch_up(edit slider: Slider, fader: Fader, recorder: Recorder, from: Frame, 
     holds(
       proof_only(
         every finger in recorder.fingers {
-          if finger.fader == fader and finger.from <= frame < finger.until {
+          if finger.passage.fader == fader and finger.passage.from <= frame < finger.passage.until {
             slider.motion is :touched
           }
         }
@@ -145,8 +148,8 @@ pub fn Desk.snap(edit self) {
   // No motor pushes against a finger that has landed, and that the song hasn't yet seen lift.
   claim if (old self).senses_its_fingers() {
     every finger in @recorder.fingers {
-      if finger.from < @recorder.position <= finger.until {
-        @bank[finger.fader] == (old @bank)[finger.fader]
+      if finger.passage.from < @recorder.position <= finger.passage.until {
+        @bank[finger.passage.fader] == (old @bank)[finger.passage.fader]
       }
     }
   }

@@ -163,20 +163,21 @@ fn Model.try_script(edit self, script: Script) -> Bool {
 fn Model.try_press(edit self, press: Press) -> Bool {
   edit presses = if press.action is :cutgroup { @group_presses } else { @own_presses }
   is_taken = presses.any(
-    other => other.fader == press.fader
-      and max(other.from, press.from) < min(other.until, press.until)
+    other => other.passage.fader == press.passage.fader
+      and max(other.passage.from, press.passage.from)
+        < min(other.passage.until, press.passage.until)
   )
-  if is_taken or press.until > length { return false }
+  if is_taken or press.passage.until > length { return false }
   if press.action is :cutgroup and not @is_grouped { return false }
   presses.push(press)
   true
 }
 
 fn Model.switch(edit self, frame: Int) {
-  is_group_cut = @group_presses.any(press => press.from <= frame < press.until)
+  is_group_cut = @group_presses.any(press => press.passage.from <= frame < press.passage.until)
   for fader in 0..faders {
     own = @own_presses.first_where(
-      press => press.fader == fader and press.from <= frame < press.until
+      press => press.passage.fader == fader and press.passage.from <= frame < press.passage.until
     )
     if own is some(press) {
       @cuts[fader][frame] = press.action is :cut
@@ -245,8 +246,8 @@ fn Model.move_sliders(edit self, frame: Int, speed: Int) {
 
 fn Model.snap(edit self, position: Int) {
   landed = @scripts.filter(script => script.from < position)
-  is_recording =
-    not landed.is_empty() or (@own_presses + @group_presses).any(press => press.from < position)
+  is_recording = not landed.is_empty()
+    or (@own_presses + @group_presses).any(press => press.passage.from < position)
   frame = if is_recording { position - 1 } else { min(position, length - 1) }
   for fader in 0..faders {
     if landed.any(script => script.fader == fader and script.is_down(position - 1)) { continue }

@@ -1,6 +1,7 @@
 // A scripted finger: when it's on its slider, how it moves, and what that does to the mix.
 part joins
 
+import ./passage { Passage }
 import ./refusal { Refusal }
 import ./units { Blend, Fader, Frame, Level, Offset, Setting, level_of, top }
 
@@ -15,15 +16,12 @@ pub data Waypoint { at: Frame, value: Offset }
 // The difference between two Settings.
 type Change = Int where -65_535 <= it <= 65_535
 
-// It lands at `from` and lifts at `until`. Its change then fades out over `blend` frames.
+// It's down during its passage. Its change then fades out over `blend` frames.
 pub type Finger {
   pub readonly gesture: Gesture,
-  pub readonly fader: Fader,
-  pub readonly from: Frame,
-  pub readonly until: Frame,
+  pub readonly passage: Passage,
   pub readonly blend: Blend,
   path: List<Waypoint>,
-  members: List<Fader> = [],  // The other faders that a ride moves.
   // What the mix had when it landed, which is where a write starts from.
   pub readonly found: Setting = 0,
   // Whether its fader was in no group then, or, until it lands, is in none now. Only a group has a
@@ -31,9 +29,8 @@ pub type Finger {
   pub readonly is_alone: Bool = false,
   was_lifted_early: Bool = false,  // By a stop or a jump.
 }
-  claim @from < @until
-  claim @gesture is :ride or @members.is_empty()
-  claim every point in @path { @from < point.at }
+  claim @gesture is :ride or @passage.members.is_empty()
+  claim every point in @path { @passage.from < point.at }
   claim @gesture is not :write or every point in @path { point.value >= 0 }
   claim every later in 0..@path.size {
     every earlier in 0..later { @path[earlier].at < @path[later].at }
@@ -48,22 +45,22 @@ pub fn Finger.new(
   take path: List<Waypoint>,
 ) -> Finger {
   claim if succeeds {
-    (result.gesture, result.fader, result.from, result.until, result.blend)
-        == (gesture, fader, from, until, blend)
+    (result.gesture, result.blend) == (gesture, blend)
+      and (result.passage.fader, result.passage.from, result.passage.until) == (fader, from, until)
       and result.path == old path
       and not result.was_lifted_early
   }
 
   if gesture is :write and path.any(point => point.value < 0) { fail Refusal.bad_arguments }
-  is_in_passage = from < until and path.all(point => from < point.at <= until)
+  is_in_passage = path.all(point => from < point.at <= until)
   is_rising = every index in 1..path.size { path[index - 1].at < path[index].at }
   if not is_in_passage or not is_rising { fail Refusal.out_of_order }
-  Finger { gesture, fader, from, until, blend, path }
+  Finger { gesture, passage: Passage(fader, from, until), blend, path }
 }
 
 pub spec fn Finger.has_script_of(self, other: Finger) -> Bool {
-  (@gesture, @fader, @from, @until, @blend)
-      == (other.gesture, other.fader, other.from, other.until, other.blend)
+  (@gesture, @blend) == (other.gesture, other.blend)
+    and @passage.has_script_of(other.passage)
     and @path == other.path
     and @was_lifted_early == other.was_lifted_early
 }
@@ -71,35 +68,21 @@ pub spec fn Finger.has_script_of(self, other: Finger) -> Bool {
 pub fn Finger.lead(edit self, take members: List<Fader>) {
   proved require @gesture is :ride
 
-  @members = members
-}
-
-pub fn Finger.moves(self, fader: Size) -> Bool {
-  fader == @fader or @members.any(member => member == fader)
-}
-
-pub fn Finger.is_down(self, frame: Frame) -> Bool { @from <= frame < @until }
-
-pub fn Finger.collides_with(self, other: Finger) -> Bool {
-  @fader == other.fader and @from < other.until and other.from < @until
+  @passage.set_members(members)
 }
 
 // The first frame at which the earlier pass has taken over again.
-pub fn Finger.blend_end(self) -> Int { @until + @blend }
-
-pub spec fn Finger.covers(self, fader: Int) -> Bool {
-  fader == @fader or any member in @members { member == fader }
-}
+pub fn Finger.blend_end(self) -> Int { @passage.until + @blend }
 
 // Whether this fader and frame are in the finger's passage or its blend.
 pub spec fn Finger.reaches(self, fader: Int, frame: Int) -> Bool {
-  @covers(fader) and @from <= frame < @until + @blend
+  @passage.covers(fader) and @passage.from <= frame < @passage.until + @blend
 }
 
 // The same, if the pass ends at `stop`, which lifts a finger that's down and drops one that isn't
 // yet.
 pub spec fn Finger.reaches_by(self, stop: Int, fader: Int, frame: Int) -> Bool {
-  @reaches(fader, frame) and @from < stop and frame < stop + @blend
+  @reaches(fader, frame) and @passage.from < stop and frame < stop + @blend
 }
 
 pub spec fn Finger.with_alone(self, is_alone: Bool) -> Finger { Finger { ..self, is_alone } }
@@ -117,8 +100,8 @@ pub spec fn Finger.adds_in_full(self) -> Bool {
 }
 
 pub spec fn Finger.lifted_by(self, frame: Frame) -> Finger {
-  if @from < frame < @until {
-    Finger { ..self, until: frame, was_lifted_early: true }
+  if @passage.from < frame < @passage.until {
+    Finger { ..self, passage: @passage.lifted_by(frame), was_lifted_early: true }
   } else {
     self
   }
@@ -126,11 +109,11 @@ pub spec fn Finger.lifted_by(self, frame: Frame) -> Finger {
 
 // Cuts the passage short, unless it has ended by `frame`.
 pub fn Finger.lift_by(edit self, frame: Frame) {
-  proved require @from < frame
+  proved require @passage.from < frame
   claim self == (old self).lifted_by(frame)
 
-  if frame < @until {
-    @until = frame
+  if frame < @passage.until {
+    @passage.lift_by(frame)
     @was_lifted_early = true
   }
 }
@@ -144,9 +127,10 @@ spec fn is_on_line(start: (Int, Int), end: (Int, Int), frame: Int, value: Int) -
 // Follows the path, which begins at `start`. Once the finger has lifted, the value stays as it was.
 // One that was lifted early got only as far as the latest frame played.
 fn Finger.path_value(self, start: Setting, frame: Frame) -> Setting {
-  proved require @from <= frame
-  spec stops = [(Int(@from), Int(start))] + @path.map(point => (Int(point.at), Int(point.value)))
-  spec time = min(frame, if @was_lifted_early { @until - 1 } else { @until })
+  proved require @passage.from <= frame
+  spec stops =
+    [(Int(@passage.from), Int(start))] + @path.map(point => (Int(point.at), Int(point.value)))
+  spec time = min(frame, if @was_lifted_early { @passage.until - 1 } else { @passage.until })
 
   // It goes straight from each waypoint to the next, and rests after the last.
   claim every index in 1..stops.size {
@@ -157,12 +141,12 @@ fn Finger.path_value(self, start: Setting, frame: Frame) -> Setting {
 
   claim if time >= stops[stops.size - 1].0 { result == stops[stops.size - 1].1 }
 
-  now = min(frame, if @was_lifted_early { @until - 1 } else { @until })
+  now = min(frame, if @was_lifted_early { @passage.until - 1 } else { @passage.until })
   next = @path.partition_point(point => point.at <= now)
   (since, value): (Frame, Int) = if @path.get(next - 1) is some(last) {
     (last.at, last.value)
   } else {
-    (@from, start)
+    (@passage.from, start)
   }
 
   goal = @path.get(next) else return Setting(value)
@@ -171,7 +155,7 @@ fn Finger.path_value(self, start: Setting, frame: Frame) -> Setting {
 
 // Where the finger has its slider, if it found it at `grabbed_at`.
 pub fn Finger.slider_position(self, grabbed_at: Level, frame: Frame) -> Level {
-  proved require @is_down(frame)
+  proved require @passage.is_down(frame)
 
   match @gesture {
     :write => level_of(@path_value(Setting(grabbed_at), frame))
@@ -182,14 +166,14 @@ pub fn Finger.slider_position(self, grabbed_at: Level, frame: Frame) -> Level {
 // What a ride or a trim adds at a frame, if no end stop holds it back. It's the same for every
 // fader that the finger moves.
 fn Finger.offset(self, frame: Frame) -> Int {
-  proved require @from <= frame < @blend_end()
+  proved require @passage.from <= frame < @blend_end()
 
   @faded(@path_value(0, frame), frame)
 }
 
 // How far from `under` the finger has a fader, or would have if it hadn't lifted.
 pub spec fn Finger.full_change(self, under: Int, frame: Frame) -> Int {
-  if frame < @from {
+  if frame < @passage.from {
     0
   } else if @gesture is :write {
     @path_value(@found, frame) - under
@@ -205,7 +189,7 @@ pub spec fn Finger.full_change(self, under: Int, frame: Frame) -> Int {
 pub spec fn Finger.over(self, under: Int, frame: Frame) -> Int {
   opaque
 
-  frames_left = @until + @blend - frame
+  frames_left = @passage.until + @blend - frame
   if frames_left >= @blend {
     under + @full_change(under, frame)
   } else if frames_left > 0 {
@@ -217,12 +201,12 @@ pub spec fn Finger.over(self, under: Int, frame: Frame) -> Int {
 
 // What to record at a frame of the passage or its blend, where the earlier pass has `earlier`.
 pub fn Finger.recorded(self, earlier: Setting, frame: Frame) -> Int {
-  proved require @from <= frame < @blend_end()
+  proved require @passage.from <= frame < @blend_end()
 
   claim result == @over(earlier, frame)
 
   // A change begins at the earlier pass's own level.
-  claim if frame == @from {
+  claim if frame == @passage.from {
     result == if @gesture is :write { @found } else { earlier }
   }
 
@@ -239,5 +223,5 @@ pub fn Finger.recorded(self, earlier: Setting, frame: Frame) -> Int {
 
 // This rounds toward 0, so that equal and opposite changes cancel exactly.
 fn Finger.faded(self, change: Change, frame: Frame) -> Int {
-  if frame <= @until { change } else { change * (@blend_end() - frame) / @blend }
+  if frame <= @passage.until { change } else { change * (@blend_end() - frame) / @blend }
 }

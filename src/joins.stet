@@ -4,14 +4,15 @@ part of finger
 // A finger changes nothing where it lands. Its blend is a straight line, from its whole change
 // where it lifts to none at the end.
 pub proof fn joins_are_straight(finger: Finger, under: Int, frame: Frame) {
-  claim if frame == finger.from and (finger.gesture is not :write or finger.found == under) {
+  claim if frame == finger.passage.from
+      and (finger.gesture is not :write or finger.found == under) {
     finger.over(under, frame) == under
   }
 
-  claim if finger.until <= frame <= finger.until + finger.blend {
+  claim if finger.passage.until <= frame <= finger.passage.until + finger.blend {
     is_on_line(
-      (finger.until, finger.full_change(under, frame)),
-      (finger.until + finger.blend, 0),
+      (finger.passage.until, finger.full_change(under, frame)),
+      (finger.passage.until + finger.blend, 0),
       frame,
       finger.over(under, frame) - under,
     )
@@ -21,12 +22,13 @@ pub proof fn joins_are_straight(finger: Finger, under: Int, frame: Frame) {
 // A finger that's lifted early goes no further along its script than was played, and its blend
 // starts at the stop. One that has been played up to its end is left as it was.
 pub proof fn early_lift_goes_no_further(finger: Finger, stop: Frame, under: Int, frame: Frame) {
-  require finger.from < stop
+  require finger.passage.from < stop
 
   spec lifted = finger.lifted_by(stop)
-  claim if stop < finger.until {
+  claim if stop < finger.passage.until {
     lifted.full_change(under, frame) == finger.full_change(under, min(frame, stop - 1))
-      and (lifted.from, lifted.until, lifted.blend) == (finger.from, stop, finger.blend)
+      and (lifted.passage.from, lifted.passage.until, lifted.blend)
+        == (finger.passage.from, stop, finger.blend)
   } else {
     lifted == finger
   }
@@ -48,14 +50,14 @@ pub proof fn blend_has_no_jump(
   frame: Frame,
   next: Frame,
 ) {
-  require finger.until <= frame and next == frame + 1
+  require finger.passage.until <= frame and next == frame + 1
 
   spec step = finger.over(next_under, next) - finger.over(under, frame)
   spec change = finger.full_change(under, frame)
   claim step.abs() <= (next_under - under).abs() + change.abs() / finger.blend + 2
 
   spec blend = finger.blend
-  spec left = finger.until + blend - frame
+  spec left = finger.passage.until + blend - frame
   spec drift = next_under - under
   if left > 0 {
     spec held = change - finger.full_change(next_under, next)

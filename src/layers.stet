@@ -10,42 +10,42 @@ pub proof fn later_fingers_go_over(recorder: Recorder, lower: Size, upper: Size,
 
   spec under = recorder.fingers[lower]
   spec over = recorder.fingers[upper]
-  claim if under.covers(fader) and over.covers(fader) {
-    under.until <= over.from
+  claim if under.passage.covers(fader) and over.passage.covers(fader) {
+    under.passage.until <= over.passage.from
       or (under.gesture is :ride
         and over.gesture is not :ride
         and not over.is_lone_trim()
-        and fader != under.fader
-        and under.from < over.until)
+        and fader != under.passage.fader
+        and under.passage.from < over.passage.until)
       or (under.is_lone_trim()
         and over.gesture is :ride
-        and fader != over.fader
-        and under.from < over.from)
+        and fader != over.passage.fader
+        and under.passage.from < over.passage.from)
   }
 }
 
 // While a finger is down, nothing holds its own fader back, and nothing adds to it but a ride over
 // a lone trim.
 pub proof fn finger_has_last_word(recorder: Recorder, index: Size, earlier: Int, frame: Frame) {
-  require index < recorder.fingers.size and recorder.fingers[index].is_down(frame)
+  require index < recorder.fingers.size and recorder.fingers[index].passage.is_down(frame)
   require not recorder.fingers[index].is_lone_trim() or every ride in recorder.fingers {
-    ride.gesture is not :ride or not ride.reaches(recorder.fingers[index].fader, frame)
+    ride.gesture is not :ride or not ride.reaches(recorder.fingers[index].passage.fader, frame)
   }
 
   spec finger = recorder.fingers[index]
-  spec under = layered(recorder.fingers[..index], earlier, finger.fader, frame)
-  claim layered(recorder.fingers, earlier, finger.fader, frame)
+  spec under = layered(recorder.fingers[..index], earlier, finger.passage.fader, frame)
+  claim layered(recorder.fingers, earlier, finger.passage.fader, frame)
     == under + finger.full_change(under, frame)
 
   // Any finger above it lands later, or is on another fader.
   prove every upper in index + 1..recorder.fingers.size {
-    not recorder.fingers[upper].reaches(finger.fader, frame)
+    not recorder.fingers[upper].reaches(finger.passage.fader, frame)
   } by {
     // If the two share a fader, this one would have had to lift first.
-    later_fingers_go_over(recorder, index, upper, finger.fader)
+    later_fingers_go_over(recorder, index, upper, finger.passage.fader)
   }
 
-  idle_fingers_add_nothing(recorder.fingers, index + 1, earlier, finger.fader, frame)
+  idle_fingers_add_nothing(recorder.fingers, index + 1, earlier, finger.passage.fader, frame)
 }
 
 proof fn idle_fingers_add_nothing(
@@ -102,7 +102,9 @@ pub spec fn adds_rides(
 pub spec fn is_overridden(fingers: [Finger], fader: Fader, frame: Frame) -> Bool {
   any write in fingers {
     write.gesture is :write and write.reaches(fader, frame) and any ride in fingers {
-      ride.gesture is :ride and ride.reaches(fader, frame) and ride.from < write.until
+      ride.gesture is :ride
+        and ride.reaches(fader, frame)
+        and ride.passage.from < write.passage.until
     }
   }
 }
@@ -116,7 +118,7 @@ proof fn rides_can_go_last(
   frame: Frame,
 ) {
   require every ride in fingers {
-    ride.gesture is not :ride or ride.covers(fader) == ride.covers(master)
+    ride.gesture is not :ride or ride.passage.covers(fader) == ride.passage.covers(master)
   }
 
   require every upper in 0..fingers.size {

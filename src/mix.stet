@@ -248,21 +248,21 @@ pub fn Mix.record(edit self, finger: Finger, from: Frame, until: Frame) {
     }
   }
 
-  first = max(from, finger.from)
+  first = max(from, finger.passage.from)
   end = min(until, finger.blend_end())
   if first >= end { return }
 
   for fader, edit shared_curve in @curves {
     invariant every other in fader..@curves.size { @curves[other] == (old @curves)[other] }
 
-    if finger.moves(fader) {
+    if finger.passage.acts_on(fader) {
       shared_curve.edit_value(curve => record_on(edit curve, finger, first, end))
     }
   }
 }
 
 fn record_on(edit curve: List<Setting>, finger: Finger, first: Frame, end: Frame) {
-  proved require finger.from <= first < end <= finger.blend_end() and end <= curve.size
+  proved require finger.passage.from <= first < end <= finger.blend_end() and end <= curve.size
   claim succeeds or fails :too_far
   claim curve.size == old curve.size
   claim every frame in 0..curve.size { first <= frame < end or curve[frame] == (old curve)[frame] }

@@ -25,18 +25,20 @@ pub type Recorder {
   history: List<Mix> = [],  // The mix as it was before each of the latest passes, oldest first.
 }
   claim @position <= @mix.length
-  claim every finger in @fingers { finger.fader < @mix.faders() and finger.from < @mix.length }
+  claim every finger in @fingers {
+    finger.passage.fader < @mix.faders() and finger.passage.from < @mix.length
+  }
   claim @earlier.has_shape_of(@mix) and every mix in @history { mix.has_shape_of(@mix) }
 
   // Until a finger or a press has landed, `earlier` is the mix itself.
   claim @mix == @earlier
-    or any finger in @fingers { finger.from < @position }
-    or any press in @presses { press.from < @position }
+    or any finger in @fingers { finger.passage.from < @position }
+    or any press in @presses { press.passage.from < @position }
 
   // One slider has one finger at a time, and each finger is recorded in its proper place.
   claim every upper in 0..@fingers.size {
     every lower in 0..upper {
-      not @fingers[lower].collides_with(@fingers[upper])
+      not @fingers[lower].passage.overlaps(@fingers[upper].passage)
         and layer(@fingers[lower]) <= layer(@fingers[upper])
     }
   }
@@ -48,7 +50,9 @@ pub type Recorder {
   // A ride moves the faders that `group` named, and no others, and they keep their balance.
   claim every finger in @fingers {
     if finger.gesture is :ride {
-      every fader: Fader { finger.covers(fader) == @groups.leads(finger.fader, fader) }
+      every fader: Fader {
+        finger.passage.covers(fader) == @groups.leads(finger.passage.fader, fader)
+      }
     }
   }
   claim keeps_balance(@groups, @fingers, @position, @mix, @earlier)
@@ -57,12 +61,13 @@ pub type Recorder {
   // A finger that has yet to land knows if its fader is in a group. So a ride meets a lone finger
   // only if that landed first, before the group was made.
   claim every finger in @fingers {
-    finger.from < @position or finger.is_alone != @groups.are_together(finger.fader, finger.fader)
+    finger.passage.from < @position
+      or finger.is_alone != @groups.are_together(finger.passage.fader, finger.passage.fader)
   }
   claim every ride in @fingers {
     every finger in @fingers {
-      if ride.gesture is :ride and finger.is_alone and ride.covers(finger.fader) {
-        finger.from < ride.from
+      if ride.gesture is :ride and finger.is_alone and ride.passage.covers(finger.passage.fader) {
+        finger.passage.from < ride.passage.from
       }
     }
   }
@@ -74,11 +79,11 @@ pub type Recorder {
   // A cutgroup cuts the faders that `group` named, and any other press has just its own fader.
   claim every press in @presses {
     every fader: Fader {
-      press.covers(fader)
+      press.passage.covers(fader)
         == if press.action is :cutgroup {
-          @groups.leads(press.fader, fader)
+          @groups.leads(press.passage.fader, fader)
         } else {
-          fader == press.fader
+          fader == press.passage.fader
         }
     }
   }
@@ -103,14 +108,15 @@ pub fn Recorder.new(faders: FaderCount, length: SongLength) -> Recorder {
 }
 
 fn Recorder.is_recording(self) -> Bool {
-  @fingers.any(finger => finger.from < @position) or @presses.any(press => press.from < @position)
+  @fingers.any(finger => finger.passage.from < @position)
+    or @presses.any(press => press.passage.from < @position)
 }
 
 // The frame that has the mix's levels as they stand. That's the one at the song position, unless a
 // pass has yet to write it, or the song has ended.
 pub fn Recorder.current_frame(self) -> Frame {
-  spec nothing_has_landed = every finger in @fingers { finger.from >= @position }
-    and every press in @presses { press.from >= @position }
+  spec nothing_has_landed = every finger in @fingers { finger.passage.from >= @position }
+    and every press in @presses { press.passage.from >= @position }
   claim result == if nothing_has_landed { min(@position, @mix.length - 1) } else { @position - 1 }
 
   // It's never outside the song, nor a frame that a pass with changes has yet to write.
@@ -177,12 +183,16 @@ pub fn Recorder.group(edit self, master: Fader, members: [Fader]) {
       @fingers[at] == if at < index { regrouped(before, @groups, @position) } else { before }
     }
 
-    if finger.from >= @position { finger.set_alone(not @groups.has(finger.fader)) }
+    if finger.passage.from >= @position { finger.set_alone(not @groups.has(finger.passage.fader)) }
   }
 
   spec unsorted = @fingers
   @fingers.sort_by(finger => layer(finger))
-  proof permutation_all_pairs(@fingers, unsorted, (one, other) => not one.collides_with(other))
+  proof permutation_all_pairs(
+    @fingers,
+    unsorted,
+    (one, other) => not one.passage.overlaps(other.passage),
+  )
 }
 
 pub fn Recorder.script(edit self, take finger: Finger) {
@@ -195,12 +205,12 @@ pub fn Recorder.script(edit self, take finger: Finger) {
     @fingers == old @fingers
   }
 
-  @mix.check_stretch(finger.fader, finger.from, finger.until)
-  if finger.from < @position { fail Refusal.passed }
-  if @fingers.any(other => other.collides_with(finger)) { fail Refusal.already_touched }
+  @mix.check_stretch(finger.passage.fader, finger.passage.from, finger.passage.until)
+  if finger.passage.from < @position { fail Refusal.passed }
+  if @fingers.any(other => other.passage.overlaps(finger.passage)) { fail Refusal.already_touched }
   @check_pass_has_room()
-  if finger.gesture is :ride { finger.lead(@groups.members(finger.fader)) }
-  finger.set_alone(not @groups.has(finger.fader))
+  if finger.gesture is :ride { finger.lead(@groups.members(finger.passage.fader)) }
+  finger.set_alone(not @groups.has(finger.passage.fader))
   @fingers.insert(@fingers.partition_point(other => layer(other) <= layer(finger)), finger)
 }
 
@@ -212,9 +222,9 @@ pub fn Recorder.script(edit self, take finger: Finger) {
 // it, where the end stops that limit the trim can't take anything from them.
 fn layer(finger: Finger) -> Int {
   if finger.gesture is :ride or finger.is_lone_trim() {
-    2 * finger.from + 1
+    2 * finger.passage.from + 1
   } else {
-    2 * finger.until
+    2 * finger.passage.until
   }
 }
 
@@ -227,14 +237,14 @@ pub fn Recorder.script_press(edit self, take press: Press) {
     @presses == old @presses
   }
 
-  @mix.check_stretch(press.fader, press.from, press.until)
-  if press.from < @position { fail Refusal.passed }
+  @mix.check_stretch(press.passage.fader, press.passage.from, press.passage.until)
+  if press.passage.from < @position { fail Refusal.passed }
   if @presses.any(other => other.collides_with(press)) { fail Refusal.already_touched }
   @check_pass_has_room()
 
   // A fader's own press overrides its group's, so the groups' are recorded first.
   if press.action is :cutgroup {
-    press.lead(@groups.members(press.fader))
+    press.lead(@groups.members(press.passage.fader))
     @presses.insert(0, press)
   } else {
     @presses.push(press)
@@ -284,15 +294,17 @@ pub fn Recorder.stop(edit self) -> List<Stretch> {
     @mix == @earlier and @has_same_past_as(old self)
   }
 
-  @presses.retain(press => press.from < @position)
+  @presses.retain(press => press.passage.from < @position)
   for edit press in @presses { press.lift_by(@position) }
-  prove every press in @presses { press.until <= @position }
-  @fingers.retain(finger => finger.from < @position)
+  prove every press in @presses { press.passage.until <= @position }
+  @fingers.retain(finger => finger.passage.from < @position)
   for edit finger in @fingers { finger.lift_by(@position) }
   prove @fingers == lifted(old @fingers, @position)
   prove every finger in @fingers {
     if finger.gesture is :ride {
-      every fader: Fader { finger.covers(fader) == @groups.leads(finger.fader, fader) }
+      every fader: Fader {
+        finger.passage.covers(fader) == @groups.leads(finger.passage.fader, fader)
+      }
     }
   }
 
@@ -332,8 +344,8 @@ pub fn Recorder.undo(edit self) -> List<Stretch> {
   claim if succeeds { (old @mix).differs_only_in(result, @mix) }
   claim succeeds
     == (old @history.size > 0
-      and (old @fingers).all(finger => finger.from >= @position)
-      and (old @presses).all(press => press.from >= @position))
+      and (old @fingers).all(finger => finger.passage.from >= @position)
+      and (old @presses).all(press => press.passage.from >= @position))
   claim if succeeds {
     old @history == @history + [@mix] and @earlier == @mix
   } else {
@@ -353,10 +365,12 @@ pub fn Recorder.locate(edit self, frame: Frame) -> List<Stretch> {
   claim if frame <= @mix.length { succeeds or fails :too_far }
   claim if succeeds {
     @position == frame
-      and @fingers
-        == (old @fingers).filter(finger => finger.from >= old @position and finger.from >= frame)
-      and @presses
-        == (old @presses).filter(press => press.from >= old @position and press.from >= frame)
+      and @fingers == (old @fingers).filter(
+        finger => finger.passage.from >= old @position and finger.passage.from >= frame
+      )
+      and @presses == (old @presses).filter(
+        press => press.passage.from >= old @position and press.passage.from >= frame
+      )
   } else {
     @position == old @position
   }
@@ -379,8 +393,8 @@ pub fn Recorder.locate(edit self, frame: Frame) -> List<Stretch> {
   claim if succeeds { @has_kept_for_undo(old self) } else { @has_same_past_as(old self) }
 
   if frame > @mix.length { fail Refusal.past_end }
-  waiting_fingers = @fingers.filter(finger => finger.from >= max(@position, frame))
-  waiting_presses = @presses.filter(press => press.from >= max(@position, frame))
+  waiting_fingers = @fingers.filter(finger => finger.passage.from >= max(@position, frame))
+  waiting_presses = @presses.filter(press => press.passage.from >= max(@position, frame))
   revised = @stop()
   @fingers = waiting_fingers
   @presses = waiting_presses
@@ -407,7 +421,9 @@ fn Recorder.advance(edit self, until: Frame) {
       invariant is_recorded(@fingers[..index], @position, until, @mix, @earlier)
 
       proof rides_move_whole_groups(@groups, finger)
-      if @position <= finger.from < until { finger.land(@mix.setting(finger.fader, finger.from)) }
+      if @position <= finger.passage.from < until {
+        finger.land(@mix.setting(finger.passage.fader, finger.passage.from))
+      }
 
       @mix.record(finger, @position, until)
     }
@@ -427,7 +443,7 @@ fn record_presses(edit mix: Mix, earlier: Mix, presses: [Press], from: Frame, un
   proved require from <= until <= mix.length and has_cuts_of(presses, from, mix, earlier)
   proved require are_in_recording_order(presses)
   claim mix.has_moves_of(old mix) and has_cuts_of(presses, until, mix, earlier)
-  claim mix == old mix or any press in presses { press.from < until }
+  claim mix == old mix or any press in presses { press.passage.from < until }
 
   for index, press in presses {
     invariant every fader in 0..mix.faders() {
@@ -448,13 +464,15 @@ fn record_presses(edit mix: Mix, earlier: Mix, presses: [Press], from: Frame, un
 // A ride moves all of a group or none of it.
 proof fn rides_move_whole_groups(groups: Groups, finger: Finger) {
   require if finger.gesture is :ride {
-    every fader: Fader { finger.covers(fader) == groups.leads(finger.fader, fader) }
+    every fader: Fader {
+      finger.passage.covers(fader) == groups.leads(finger.passage.fader, fader)
+    }
   }
 
   claim every a: Fader {
     every b: Fader {
       if finger.gesture is :ride and groups.are_together(a, b) {
-        finger.covers(a) == finger.covers(b)
+        finger.passage.covers(a) == finger.passage.covers(b)
       }
     }
   }

@@ -47,10 +47,11 @@ fn heard_step(mix: Mix, fader: Fader, frame: Frame) -> Int {
 fn step_limits(fingers: [Finger], earlier: Mix, fader: Fader) -> List<Int> {
   settings = List.filled_by(length, frame => Int(earlier.setting(fader, frame)))
   travel = settings.map(setting => (setting - setting.clamp(0, 1023)).abs()).max() else 0
-  on_fader = fingers.filter(finger => finger.gesture is :ride or finger.fader == fader)
+  on_fader = fingers.filter(finger => finger.gesture is :ride or finger.passage.fader == fader)
   furthest = 1023 * (1 + on_fader.count(finger => finger.gesture is not :write)) + travel
   List.filled_by(length - 1, frame => {
-    at_work = on_fader.count(finger => finger.from <= frame < finger.until + finger.blend)
+    at_work =
+      on_fader.count(finger => finger.passage.from <= frame < finger.passage.until + finger.blend)
     (settings[frame + 1] - settings[frame]).abs() + at_work * (furthest / beat + 2)
   })
 }

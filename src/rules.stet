@@ -66,12 +66,12 @@ pub spec fn is_recorded(
     }
   }
     and every index, finger in fingers {
-      if from <= finger.from < until {
+      if from <= finger.passage.from < until {
         finger.found == layered(
           fingers[..index],
-          earlier.at(finger.fader, finger.from),
-          finger.fader,
-          finger.from,
+          earlier.at(finger.passage.fader, finger.passage.from),
+          finger.passage.fader,
+          finger.passage.from,
         )
       }
     }
@@ -85,9 +85,10 @@ pub spec fn Recorder.has_played_on_from(self, before: Recorder) -> Bool {
     and @presses == before.presses
     and @fingers.size == before.fingers.size
     and every index, finger in before.fingers {
-      if before.position <= finger.from < @position {
+      if before.position <= finger.passage.from < @position {
         @fingers[index].has_script_of(finger)
-          and @fingers[index].is_alone != @groups.are_together(finger.fader, finger.fader)
+          and @fingers[index].is_alone
+            != @groups.are_together(finger.passage.fader, finger.passage.fader)
       } else {
         @fingers[index] == finger
       }
@@ -96,16 +97,16 @@ pub spec fn Recorder.has_played_on_from(self, before: Recorder) -> Bool {
 
 // A finger once the groups have changed, which makes no difference to one that has landed.
 pub spec fn regrouped(finger: Finger, groups: Groups, position: Frame) -> Finger {
-  if finger.from < position {
+  if finger.passage.from < position {
     finger
   } else {
-    finger.with_alone(not groups.are_together(finger.fader, finger.fader))
+    finger.with_alone(not groups.are_together(finger.passage.fader, finger.passage.fader))
   }
 }
 
 // The fingers that have landed before `stop`, once any that are still down there have lifted.
 pub spec fn lifted(fingers: [Finger], stop: Frame) -> [Finger] {
-  fingers.filter(finger => finger.from < stop).map(finger => finger.lifted_by(stop))
+  fingers.filter(finger => finger.passage.from < stop).map(finger => finger.lifted_by(stop))
 }
 
 // Whether a fader is cut at a frame once these presses have been played, in any order. Its own

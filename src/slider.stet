@@ -23,9 +23,10 @@ pub spec fn Slider.has_followed(
   first: Frame,
   last: Frame,
 ) -> Bool {
-  finger.from <= first <= last < finger.until
+  finger.passage.from <= first <= last < finger.passage.until
     and @motion is :touched
-    and @grabbed_at == (if first == finger.from { before.position } else { before.grabbed_at })
+    and @grabbed_at
+      == (if first == finger.passage.from { before.position } else { before.grabbed_at })
     and @position == finger.slider_position(@grabbed_at, last)
 }
 
@@ -33,7 +34,8 @@ pub spec fn Slider.has_followed(
 // are scripted for this slider.
 pub fn Slider.step(edit self, frame: Frame, fingers: [Finger], target: Level, speed: Speed) {
   // The motor is off exactly when a finger is down, and then only the finger moves the slider.
-  claim (@motion is :touched) == any finger in fingers { finger.from <= frame < finger.until }
+  claim (@motion is :touched)
+    == any finger in fingers { finger.passage.from <= frame < finger.passage.until }
   claim if @motion is :touched {
     any finger in fingers { @has_followed(finger, old self, frame, frame) }
   }
@@ -43,7 +45,7 @@ pub fn Slider.step(edit self, frame: Frame, fingers: [Finger], target: Level, sp
     @position == target.clamp(old @position - speed, old @position + speed)
   }
 
-  match fingers.first_where(finger => finger.is_down(frame)) {
+  match fingers.first_where(finger => finger.passage.is_down(frame)) {
     some(finger) => @follow(finger, frame)
     none => @drive(target, speed)
   }
@@ -57,9 +59,9 @@ pub fn Slider.snap(edit self, target: Level) {
 pub fn Slider.come_to_rest(edit self) { @motion = :still }
 
 fn Slider.follow(edit self, finger: Finger, frame: Frame) {
-  proved require finger.is_down(frame)
+  proved require finger.passage.is_down(frame)
 
-  if frame == finger.from { @grabbed_at = @position }
+  if frame == finger.passage.from { @grabbed_at = @position }
   @motion = :touched
   @position = finger.slider_position(@grabbed_at, frame)
 }
