@@ -2,7 +2,7 @@
 // of the sliders, so a motor's lag can't get into a recording.
 //
 // A pass is everything that's played until the song stops or jumps.
-part layers, rules
+part lemmas, rules
 
 import ./finger { Finger }
 import ./groups { Groups }
@@ -48,13 +48,7 @@ pub type Recorder {
   claim is_same_between(@position, @mix.length, @mix, @earlier)
 
   // A ride moves the faders that `group` named, and no others, and they keep their balance.
-  claim every finger in @fingers {
-    if finger.gesture is :ride {
-      every fader: Fader {
-        finger.passage.covers(fader) == @groups.leads(finger.passage.fader, fader)
-      }
-    }
-  }
+  claim every finger in @fingers { ride_covers_its_group(@groups, finger) }
   claim keeps_balance(@groups, @fingers, @position, @mix, @earlier)
   claim every method except [group] { identical(@groups, old @groups) }
 
@@ -75,18 +69,7 @@ pub type Recorder {
   // An open pass has the cuts that its presses call for, as far as it has played, and no others.
   claim has_cuts_of(@presses, @position, @mix, @earlier)
   claim are_in_recording_order(@presses)
-
-  // A cutgroup cuts the faders that `group` named, and any other press has just its own fader.
-  claim every press in @presses {
-    every fader: Fader {
-      press.passage.covers(fader)
-        == if press.action is :cutgroup {
-          @groups.leads(press.passage.fader, fader)
-        } else {
-          fader == press.passage.fader
-        }
-    }
-  }
+  claim every press in @presses { press_covers_its_faders(@groups, press) }
 
   // No other method can edit the mix, move the song, or lose a finger or a press.
   claim every method except [load, load_cuts, play, advance, stop, locate, undo] {
@@ -273,23 +256,8 @@ pub fn Recorder.play(edit self, until: Frame) {
 pub fn Recorder.stop(edit self) -> List<Stretch> {
   claim succeeds or fails :too_far
   claim @position == old @position and @fingers.is_empty() and @presses.is_empty()
-  claim if succeeds { @mix.differs_only_in(result, old @earlier) }
-  claim if succeeds { has_cuts_of(old @presses, old @position, @mix, old @earlier) }
   claim if succeeds {
-    is_recorded(lifted(old @fingers, old @position), old @position, @mix.length, @mix, old @earlier)
-      and is_same_between(0, old @position, @mix, old @mix)
-  }
-
-  claim if succeeds {
-    is_same_outside(old @fingers, old @position, @mix, old @earlier)
-  }
-
-  claim if succeeds {
-    keeps_balance(@groups, old @fingers, old @position, @mix, old @earlier)
-  }
-
-  claim if succeeds {
-    @has_kept_for_undo(old self)
+    @has_ended_pass_of(old self, result)
   } else {
     @mix == @earlier and @has_same_past_as(old self)
   }
@@ -300,13 +268,7 @@ pub fn Recorder.stop(edit self) -> List<Stretch> {
   @fingers.retain(finger => finger.passage.from < @position)
   for edit finger in @fingers { finger.lift_by(@position) }
   prove @fingers == lifted(old @fingers, @position)
-  prove every finger in @fingers {
-    if finger.gesture is :ride {
-      every fader: Fader {
-        finger.passage.covers(fader) == @groups.leads(finger.passage.fader, fader)
-      }
-    }
-  }
+  prove every finger in @fingers { ride_covers_its_group(@groups, finger) }
 
   // The blends are finished now, though the song won't play through them.
   stopped_at = @position
@@ -375,22 +337,7 @@ pub fn Recorder.locate(edit self, frame: Frame) -> List<Stretch> {
     @position == old @position
   }
 
-  claim if succeeds { @mix.differs_only_in(result, old @earlier) }
-  claim if succeeds { has_cuts_of(old @presses, old @position, @mix, old @earlier) }
-  claim if succeeds {
-    is_recorded(lifted(old @fingers, old @position), old @position, @mix.length, @mix, old @earlier)
-      and is_same_between(0, old @position, @mix, old @mix)
-  }
-
-  claim if succeeds {
-    is_same_outside(old @fingers, old @position, @mix, old @earlier)
-  }
-
-  claim if succeeds {
-    keeps_balance(@groups, old @fingers, old @position, @mix, old @earlier)
-  }
-
-  claim if succeeds { @has_kept_for_undo(old self) } else { @has_same_past_as(old self) }
+  claim if succeeds { @has_ended_pass_of(old self, result) } else { @has_same_past_as(old self) }
 
   if frame > @mix.length { fail Refusal.past_end }
   waiting_fingers = @fingers.filter(finger => finger.passage.from >= max(@position, frame))
@@ -459,35 +406,4 @@ fn record_presses(edit mix: Mix, earlier: Mix, presses: [Press], from: Frame, un
 
     mix.record_press(press, from, until)
   }
-}
-
-// A ride moves all of a group or none of it.
-proof fn rides_move_whole_groups(groups: Groups, finger: Finger) {
-  require if finger.gesture is :ride {
-    every fader: Fader {
-      finger.passage.covers(fader) == groups.leads(finger.passage.fader, fader)
-    }
-  }
-
-  claim every a: Fader {
-    every b: Fader {
-      if finger.gesture is :ride and groups.are_together(a, b) {
-        finger.passage.covers(a) == finger.passage.covers(b)
-      }
-    }
-  }
-}
-
-// Fingers that have been lifted at `stop` change no more than they would in a pass that ends there.
-proof fn lifting_reaches_no_further(
-  groups: Groups,
-  fingers: [Finger],
-  stop: Frame,
-  mix: Mix,
-  earlier: Mix,
-) {
-  require is_same_outside(lifted(fingers, stop), mix.length, mix, earlier)
-  require keeps_balance(groups, lifted(fingers, stop), mix.length, mix, earlier)
-  claim is_same_outside(fingers, stop, mix, earlier)
-  claim keeps_balance(groups, fingers, stop, mix, earlier)
 }

@@ -18,6 +18,13 @@ pub spec fn is_same_between(from: Int, until: Int, one: Mix, other: Mix) -> Bool
   }
 }
 
+// Whether a finger, if it's a ride, moves the faders that `group` named and no others.
+pub spec fn ride_covers_its_group(groups: Groups, finger: Finger) -> Bool {
+  finger.gesture is not :ride or every fader: Fader {
+    finger.passage.covers(fader) == groups.leads(finger.passage.fader, fader)
+  }
+}
+
 // Whether any two faders of a group are as far apart in one mix as in the other, except where a
 // write or a trim edits one of the two, in a pass that ends at `stop`.
 pub spec fn keeps_balance(
@@ -135,6 +142,18 @@ pub spec fn are_in_recording_order(presses: [Press]) -> Bool {
   }
 }
 
+// Whether a cutgroup cuts the faders that `group` named, or any other press just its own fader.
+pub spec fn press_covers_its_faders(groups: Groups, press: Press) -> Bool {
+  every fader: Fader {
+    press.passage.covers(fader)
+      == if press.action is :cutgroup {
+        groups.leads(press.passage.fader, fader)
+      } else {
+        fader == press.passage.fader
+      }
+  }
+}
+
 // Whether a mix has just the cuts that these presses make of the earlier one's, in a pass that has
 // played as far as `stop`. No finger has any part in that.
 pub spec fn has_cuts_of(presses: [Press], stop: Int, mix: Mix, earlier: Mix) -> Bool {
@@ -173,4 +192,17 @@ pub spec fn Recorder.has_kept_for_undo(self, before: Recorder) -> Bool {
     } else {
       @history == before.history[1..] + [before.earlier]
     }
+}
+
+// Whether the pass that was open in `before` has ended at its song position, as a stop or a jump
+// ends it, and changed nothing outside the stretches in `revised`.
+pub spec fn Recorder.has_ended_pass_of(self, before: Recorder, revised: [Stretch]) -> Bool {
+  stop = before.position
+  @mix.differs_only_in(revised, before.earlier)
+    and has_cuts_of(before.presses, stop, @mix, before.earlier)
+    and is_recorded(lifted(before.fingers, stop), stop, @mix.length, @mix, before.earlier)
+    and is_same_between(0, stop, @mix, before.mix)
+    and is_same_outside(before.fingers, stop, @mix, before.earlier)
+    and keeps_balance(@groups, before.fingers, stop, @mix, before.earlier)
+    and @has_kept_for_undo(before)
 }

@@ -1,5 +1,5 @@
-// Proofs about which finger goes over which, and what that does to a ride. They don't mention how
-// the recorder sorts them.
+// The recorder's proofs: which finger goes over which, what that does to a ride, and two steps that
+// its methods use. They don't mention how the recorder sorts the fingers.
 part of recorder
 
 // Where two fingers move one fader, the one underneath had lifted when the other landed. The one
@@ -138,4 +138,30 @@ proof fn rides_can_go_last(
       idle_fingers_add_nothing(rest.filter(finger => finger.gesture is :ride), 0, 0, master, frame)
     }
   }
+}
+
+// A ride moves all of a group or none of it.
+proof fn rides_move_whole_groups(groups: Groups, finger: Finger) {
+  require ride_covers_its_group(groups, finger)
+  claim every a: Fader {
+    every b: Fader {
+      if finger.gesture is :ride and groups.are_together(a, b) {
+        finger.passage.covers(a) == finger.passage.covers(b)
+      }
+    }
+  }
+}
+
+// Fingers that have been lifted at `stop` change no more than they would in a pass that ends there.
+proof fn lifting_reaches_no_further(
+  groups: Groups,
+  fingers: [Finger],
+  stop: Frame,
+  mix: Mix,
+  earlier: Mix,
+) {
+  require is_same_outside(lifted(fingers, stop), mix.length, mix, earlier)
+  require keeps_balance(groups, lifted(fingers, stop), mix.length, mix, earlier)
+  claim is_same_outside(fingers, stop, mix, earlier)
+  claim keeps_balance(groups, fingers, stop, mix, earlier)
 }
