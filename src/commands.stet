@@ -31,17 +31,13 @@ fn run(edit song: Desk?, command: Command) -> List<Text> fails Refusal {
       song = Desk(faders, length)
       []
     }
-    :load(fader, page) => {
-      opened(edit song).recorder.load(fader, page)
+    :load(fader, load) => {
+      opened(edit song).recorder.load(fader, load)
       []
     }
     :show(view, fader, from, until) => {
       page = opened(edit song).recorder.mix.page(fader, from, until, moves_per_page, view)
       ["{page.until}"] + page.moves.map(move => "{move.at}:{move.setting}")
-    }
-    :load_cuts(fader, page) => {
-      opened(edit song).recorder.load_cuts(fader, page)
-      []
     }
     :cuts(fader, from, until) => {
       page = opened(edit song).recorder.mix.cut_page(fader, from, until, cuts_per_page)

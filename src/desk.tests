@@ -93,7 +93,8 @@ fn desk_for(moves: Moves, speed: Speed = 1) -> Desk {
   desk.motor_speed = speed
   desk.recorder.group(0, [1])
   for (fader, at, level) in moves {
-    desk.recorder.load(fader, Page { moves: [Move { at, setting: Setting(level) }], until: length })
+    page = Page { moves: [Move { at, setting: Setting(level) }], until: length }
+    desk.recorder.load(fader, :moves(page))
   }
 
   desk
@@ -561,7 +562,7 @@ test "saving a lone fader's curve and loading it again makes no difference to th
   var desk = desk_for(moves)
   for touches in passes.first_items(6) {
     var restored = desk_for([])
-    restored.recorder.load(loner, desk.recorder.mix.page(loner, 0, length, length, :curve))
+    restored.recorder.load(loner, :moves(desk.recorder.mix.page(loner, 0, length, length, :curve)))
     for (start, touch) in touches {
       script = touch.script_on_loner(start / 2)
       expect desk.try_script(script) == restored.try_script(script)

@@ -2,6 +2,7 @@
 import ./finger { Finger, Gesture, Waypoint }
 import ./mix { Cut, CutPage, Move, Page, View }
 import ./press { Action, Press }
+import ./recorder { Load }
 import ./refusal { Refusal }
 import ./units { Blend, Fader, FaderCount, Frame, Level, Offset, Setting, SongLength, Speed }
 
@@ -12,9 +13,8 @@ pub data Request { id: Int, text: [u8] }
 
 pub type Command =
   | song(faders: FaderCount, length: SongLength)
-  | load(fader: Fader, page: Page)
+  | load(fader: Fader, load: Load)
   | show(view: View, fader: Fader, from: Frame, until: Frame)
-  | load_cuts(fader: Fader, page: CutPage)
   | cuts(fader: Fader, from: Frame, until: Frame)
   | play(until: Frame)
   | locate(Frame)
@@ -88,12 +88,13 @@ fn parse_song(arguments: [Str]) -> Command {
 
 fn parse_load(arguments: [Str], parse: fn(Str) -> Move fails Refusal) -> Command {
   [fader, until, ..] = arguments else fail Refusal.bad_arguments
-  :load(parse_fader(fader), Page { moves: arguments[2..].map(parse), until: parse_frame(until) })
+  page = Page { moves: arguments[2..].map(parse), until: parse_frame(until) }
+  :load(parse_fader(fader), :moves(page))
 }
 
 fn parse_load_cuts(arguments: [Str]) -> Command {
   (fader, from, until) = parse_stretch(arguments.first_items(3))
-  :load_cuts(fader, CutPage { from, until, cuts: arguments[3..].map(parse_cut) })
+  :load(fader, :cuts(CutPage { from, until, cuts: arguments[3..].map(parse_cut) }))
 }
 
 fn parse_group(arguments: [Str]) -> Command {

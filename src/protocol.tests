@@ -33,12 +33,12 @@ test "a load has every move that was sent" (
 ) {
   moves = levels.map(((at, level)) => Move { at, setting: Setting(level) })
   text = "load {fader} {until} {moves.map(move => "{move.at}:{move.setting}").join(" ")}"
-  expect parse_command(text) == :load(fader, Page { moves, until })
+  expect parse_command(text) == :load(fader, :moves(Page { moves, until }))
 }
 
 test "a loadtravel has every move that was sent" (fader: Fader, until: Frame, moves: Few<Move>) {
   text = "loadtravel {fader} {until} {moves.map(move => "{move.at}:{move.setting}").join(" ")}"
-  expect parse_command(text) == :load(fader, Page { moves, until })
+  expect parse_command(text) == :load(fader, :moves(Page { moves, until }))
 }
 
 test "a loadcuts has every cut that was sent" (
@@ -49,7 +49,7 @@ test "a loadcuts has every cut that was sent" (
 ) {
   listed = cuts.map(cut => "{cut.from}:{cut.until}").join(" ")
   expect parse_command("loadcuts {fader} {from} {until} {listed}")
-    == :load_cuts(fader, CutPage { from, until, cuts })
+    == :load(fader, :cuts(CutPage { from, until, cuts }))
 }
 
 test "a finger has every waypoint that was sent" (

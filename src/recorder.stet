@@ -7,6 +7,7 @@ part lemmas, rules
 import ./finger { Finger }
 import ./groups { Groups }
 import ./mix { CutPage, Mix, Page, Stretch }
+import ./passage { Passage }
 import ./press { Action, Press }
 import ./refusal { Refusal }
 import ./units { Fader, FaderCount, Frame, SongLength, max_faders, max_frames }
@@ -14,6 +15,9 @@ import ./units { Fader, FaderCount, Frame, SongLength, max_faders, max_frames }
 const max_fingers_and_presses = 4096  // In one pass.
 const max_undo_depth = 100
 const max_settings_kept_for_undo = 4 * max_faders * max_frames  // About 550 MB, with their cuts.
+
+// What a load replaces on a fader.
+pub type Load = moves(Page) | cuts(CutPage)
 
 pub type Recorder {
   pub readonly mix: Mix,
@@ -72,9 +76,7 @@ pub type Recorder {
   claim every press in @presses { press_covers_its_faders(@groups, press) }
 
   // No other method can edit the mix, move the song, or lose a finger or a press.
-  claim every method except [load, load_cuts, play, advance, stop, locate, undo] {
-    @mix == old @mix
-  }
+  claim every method except [load, play, advance, stop, locate, undo] { @mix == old @mix }
   claim every method except [play, advance, stop, locate] { @position == old @position }
   claim every method except [group, script, play, advance, stop, locate] {
     @fingers == old @fingers
@@ -82,7 +84,7 @@ pub type Recorder {
   claim every method except [script_press, play, advance, stop, locate] { @presses == old @presses }
 
   // Only a load, an undo or the end of a pass changes what can be gone back to.
-  claim every method except [load, load_cuts, stop, locate, undo] { @has_same_past_as(old self) }
+  claim every method except [load, stop, locate, undo] { @has_same_past_as(old self) }
   claim @history.size <= promised_undos(@mix)
 
 pub fn Recorder.new(faders: FaderCount, length: SongLength) -> Recorder {
@@ -108,37 +110,23 @@ pub fn Recorder.current_frame(self) -> Frame {
   if @is_recording() or @position == @mix.length { @position - 1 } else { @position }
 }
 
-fn Recorder.check_nothing_has_landed(self) {
-  if @is_recording() { fail Refusal.recording }
-}
-
-fn Recorder.check_pass_has_room(self) {
-  if @fingers.size + @presses.size >= max_fingers_and_presses { fail Refusal.too_many_fingers }
-}
-
 // An undo never goes back past a load, since that would lose what was loaded.
-pub fn Recorder.load(edit self, fader: Fader, page: Page) {
+pub fn Recorder.load(edit self, fader: Fader, load: Load) {
   claim if succeeds {
-    @mix.has_loaded(old @mix, fader, page) and @earlier == @mix and @history.is_empty()
+    @earlier == @mix and @history.is_empty() and match load {
+      :moves(page) => @mix.has_loaded(old @mix, fader, page)
+      :cuts(page) => @mix.has_loaded_cuts(old @mix, fader, page)
+    }
   } else {
     @mix == old @mix and @has_same_past_as(old self)
   }
 
-  @check_nothing_has_landed()
-  @mix.load(fader, page)
-  @earlier = @mix
-  @history.clear()
-}
-
-pub fn Recorder.load_cuts(edit self, fader: Fader, page: CutPage) {
-  claim if succeeds {
-    @mix.has_loaded_cuts(old @mix, fader, page) and @earlier == @mix and @history.is_empty()
-  } else {
-    @mix == old @mix and @has_same_past_as(old self)
+  if @is_recording() { fail Refusal.recording }
+  match load {
+    :moves(page) => @mix.load(fader, page)
+    :cuts(page) => @mix.load_cuts(fader, page)
   }
 
-  @check_nothing_has_landed()
-  @mix.load_cuts(fader, page)
   @earlier = @mix
   @history.clear()
 }
@@ -188,10 +176,10 @@ pub fn Recorder.script(edit self, take finger: Finger) {
     @fingers == old @fingers
   }
 
-  @mix.check_stretch(finger.passage.fader, finger.passage.from, finger.passage.until)
-  if finger.passage.from < @position { fail Refusal.passed }
-  if @fingers.any(other => other.passage.overlaps(finger.passage)) { fail Refusal.already_touched }
-  @check_pass_has_room()
+  @check_can_script(
+    finger.passage,
+    () => @fingers.any(other => other.passage.overlaps(finger.passage)),
+  )
   if finger.gesture is :ride { finger.lead(@groups.members(finger.passage.fader)) }
   finger.set_alone(not @groups.has(finger.passage.fader))
   @fingers.insert(@fingers.partition_point(other => layer(other) <= layer(finger)), finger)
@@ -220,10 +208,7 @@ pub fn Recorder.script_press(edit self, take press: Press) {
     @presses == old @presses
   }
 
-  @mix.check_stretch(press.passage.fader, press.passage.from, press.passage.until)
-  if press.passage.from < @position { fail Refusal.passed }
-  if @presses.any(other => other.collides_with(press)) { fail Refusal.already_touched }
-  @check_pass_has_room()
+  @check_can_script(press.passage, () => @presses.any(other => other.collides_with(press)))
 
   // A fader's own press overrides its group's, so the groups' are recorded first.
   if press.action is :cutgroup {
@@ -232,6 +217,14 @@ pub fn Recorder.script_press(edit self, take press: Press) {
   } else {
     @presses.push(press)
   }
+}
+
+// The refusals that a finger and a press have in common, in the order that a client gets them.
+fn Recorder.check_can_script(self, passage: Passage, is_taken: fn() -> Bool) {
+  @mix.check_stretch(passage.fader, passage.from, passage.until)
+  if passage.from < @position { fail Refusal.passed }
+  if is_taken() { fail Refusal.already_touched }
+  if @fingers.size + @presses.size >= max_fingers_and_presses { fail Refusal.too_many_fingers }
 }
 
 // Records each frame from the song position to just before `until`.
@@ -314,7 +307,7 @@ pub fn Recorder.undo(edit self) -> List<Stretch> {
     @mix == old @mix and @has_same_past_as(old self)
   }
 
-  @check_nothing_has_landed()
+  if @is_recording() { fail Refusal.recording }
   @earlier = @history.pop() else fail Refusal.nothing_to_undo
   revised = @mix.differences(@earlier)
   @mix = @earlier

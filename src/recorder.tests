@@ -62,8 +62,11 @@ test "no join has a jump, even one that an end stop hides until the group is rid
   passes: Passes,
 ) {
   var recorder = Recorder(2, length)
-  recorder.load(0, Page { moves: [Move { at: 0, setting: Setting(levels.0) }], until: length })
-  recorder.load(1, Page { moves: [Move { at: 0, setting: Setting(levels.1) }], until: length })
+  for fader, level in [levels.0, levels.1] {
+    page = Page { moves: [Move { at: 0, setting: Setting(level) }], until: length }
+    recorder.load(fader, :moves(page))
+  }
+
   recorder.group(0, [1])
   recorder.shift_group(push)
 
