@@ -10,6 +10,9 @@ pub type Gesture =
   | trim   // Adds to the earlier pass. Its waypoints are offsets.
   | ride   // Trims a master, and each member of its group by the same amount.
 
+// Whether a finger's fader was in a group when it landed. layers.stet says what follows from that.
+pub type Landing = not_yet | alone | in_group
+
 // The finger gets to `value` at the frame `at`, in a straight line from the waypoint before.
 pub data Waypoint { at: Frame, value: Offset }
 
@@ -22,11 +25,9 @@ pub type Finger {
   pub readonly passage: Passage,
   pub readonly blend: Blend,
   path: List<Waypoint>,
+  pub readonly landing: Landing = :not_yet,
   // What the mix had when it landed, which is where a write starts from.
   pub readonly found: Setting = 0,
-  // Whether its fader was in no group then, or, until it lands, is in none now. Only a group has a
-  // balance to keep past the end stops.
-  pub readonly is_alone: Bool = false,
   was_lifted_early: Bool = false,  // By a stop or a jump.
 }
   claim @gesture is :ride or @passage.members.is_empty()
@@ -36,6 +37,9 @@ pub type Finger {
     every earlier in 0..later { @path[earlier].at < @path[later].at }
   }
 
+// A finger that can be scripted.
+pub type NewFinger = Finger where it.landing is :not_yet
+
 pub fn Finger.new(
   gesture: Gesture,
   fader: Fader,
@@ -43,7 +47,7 @@ pub fn Finger.new(
   until: Frame,
   blend: Blend,
   take path: List<Waypoint>,
-) -> Finger {
+) -> NewFinger {
   claim if succeeds {
     (result.gesture, result.blend) == (gesture, blend)
       and (result.passage.fader, result.passage.from, result.passage.until) == (fader, from, until)
@@ -85,18 +89,17 @@ pub spec fn Finger.reaches_by(self, stop: Int, fader: Int, frame: Int) -> Bool {
   @reaches(fader, frame) and @passage.from < stop and frame < stop + @blend
 }
 
-pub spec fn Finger.with_alone(self, is_alone: Bool) -> Finger { Finger { ..self, is_alone } }
-
-pub fn Finger.set_alone(edit self, is_alone: Bool) { @is_alone = is_alone }
-
-pub fn Finger.land(edit self, found: Setting) { @found = found }
+pub fn Finger.land(edit self, found: Setting, is_in_group: Bool) {
+  @found = found
+  @landing = if is_in_group { :in_group } else { :alone }
+}
 
 // Whether it's a trim that the end stops limit.
-pub fn Finger.is_lone_trim(self) -> Bool { @gesture is :trim and @is_alone }
+pub fn Finger.is_lone_trim(self) -> Bool { @gesture is :trim and @landing is :alone }
 
 // Whether it adds its whole offset to each fader that it moves, whatever the end stops.
 pub spec fn Finger.adds_in_full(self) -> Bool {
-  @gesture is :ride or (@gesture is :trim and not @is_alone)
+  @gesture is :ride or (@gesture is :trim and @landing is not :alone)
 }
 
 pub spec fn Finger.lifted_by(self, frame: Frame) -> Finger {
@@ -212,7 +215,7 @@ pub fn Finger.recorded(self, earlier: Setting, frame: Frame) -> Int {
 
   match @gesture {
     :write => earlier + @faded(Int(@path_value(@found, frame)) - earlier, frame)
-    :trim if @is_alone => {
+    :trim if @is_lone_trim() => {
       room_below = max(Int(earlier), 0)
       room_above = max(top - Int(earlier), 0)
       earlier + @faded(Int(@path_value(0, frame)).clamp(-room_below, room_above), frame)

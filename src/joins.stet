@@ -37,7 +37,7 @@ pub proof fn early_lift_goes_no_further(finger: Finger, stop: Frame, under: Int,
 // A finger on a fader that's in no group never takes it past an end stop, so all of its lines are
 // heard.
 pub proof fn loner_hides_nothing(finger: Finger, under: Level, frame: Frame) {
-  require finger.is_alone and finger.gesture is not :ride and 0 <= finger.found <= 1023
+  require finger.landing is :alone and finger.gesture is not :ride and 0 <= finger.found <= 1023
   claim 0 <= finger.over(under, frame) <= 1023
 }
 

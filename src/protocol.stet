@@ -1,5 +1,5 @@
 // Reads requests. README.md describes them.
-import ./finger { Finger, Gesture, Waypoint }
+import ./finger { Finger, Gesture, NewFinger, Waypoint }
 import ./mix { Cut, CutPage, Move, Page, View }
 import ./press { Action, Press }
 import ./recorder { Load }
@@ -21,7 +21,7 @@ pub type Command =
   | stop
   | undo
   | group(master: Fader, members: List<Fader>)
-  | finger(Finger)
+  | finger(NewFinger)
   | press(Press)
   | motors(Speed)
   | sliders
@@ -102,7 +102,7 @@ fn parse_group(arguments: [Str]) -> Command {
   :group(parse_fader(master), arguments[1..].map(parse_fader))
 }
 
-fn parse_finger(gesture: Gesture, arguments: [Str]) -> Finger {
+fn parse_finger(gesture: Gesture, arguments: [Str]) -> NewFinger {
   [fader, from, until, blend, ..] = arguments else fail Refusal.bad_arguments
   Finger(
     gesture,

@@ -2,9 +2,9 @@
 // of the sliders, so a motor's lag can't get into a recording.
 //
 // A pass is everything that's played until the song stops or jumps.
-part lemmas, rules
+part layers, lemmas, rules
 
-import ./finger { Finger }
+import ./finger { Finger, NewFinger }
 import ./groups { Groups }
 import ./mix { CutPage, Mix, Page, Stretch }
 import ./passage { Passage }
@@ -40,12 +40,7 @@ pub type Recorder {
     or any press in @presses { press.passage.from < @position }
 
   // One slider has one finger at a time, and each finger is recorded in its proper place.
-  claim every upper in 0..@fingers.size {
-    every lower in 0..upper {
-      not @fingers[lower].passage.overlaps(@fingers[upper].passage)
-        and layer(@fingers[lower]) <= layer(@fingers[upper])
-    }
-  }
+  claim are_in_layers(@groups, @fingers) and have_true_landings(@fingers, @position)
 
   // An open pass has changed only the passages and blends, and only as far as it has played.
   claim is_same_outside(@fingers, @position, @mix, @earlier)
@@ -55,20 +50,6 @@ pub type Recorder {
   claim every finger in @fingers { ride_covers_its_group(@groups, finger) }
   claim keeps_balance(@groups, @fingers, @position, @mix, @earlier)
   claim every method except [group] { identical(@groups, old @groups) }
-
-  // A finger that has yet to land knows if its fader is in a group. So a ride meets a lone finger
-  // only if that landed first, before the group was made.
-  claim every finger in @fingers {
-    finger.passage.from < @position
-      or finger.is_alone != @groups.are_together(finger.passage.fader, finger.passage.fader)
-  }
-  claim every ride in @fingers {
-    every finger in @fingers {
-      if ride.gesture is :ride and finger.is_alone and ride.passage.covers(finger.passage.fader) {
-        finger.passage.from < ride.passage.from
-      }
-    }
-  }
 
   // An open pass has the cuts that its presses call for, as far as it has played, and no others.
   claim has_cuts_of(@presses, @position, @mix, @earlier)
@@ -138,35 +119,23 @@ pub fn Recorder.group(edit self, master: Fader, members: [Fader]) {
     identical(@groups, old @groups) and @fingers == old @fingers
   }
 
-  // It loses no finger, and changes only what those that have yet to land know of their groups.
-  claim if succeeds {
-    is_permutation(@fingers, (old @fingers).map(finger => regrouped(finger, @groups, @position)))
-  }
+  claim is_permutation(@fingers, old @fingers)
 
   if ([master] + members).any(fader => fader >= @mix.faders()) { fail Refusal.no_such_fader }
   if @fingers.any(finger => finger.gesture is :ride) { fail Refusal.riding }
   if @presses.any(press => press.action is :cutgroup) { fail Refusal.riding }
   @groups.assign(master, members)
 
-  // A trim that has yet to land may now be a lone one, or no longer be, which changes its layer.
-  for index, edit finger in @fingers {
-    invariant every at, before in old @fingers {
-      @fingers[at] == if at < index { regrouped(before, @groups, @position) } else { before }
-    }
-
-    if finger.passage.from >= @position { finger.set_alone(not @groups.has(finger.passage.fader)) }
-  }
-
-  spec unsorted = @fingers
-  @fingers.sort_by(finger => layer(finger))
+  // This may have changed which trims will land alone.
+  @fingers.sort_by_int(finger => layer(finger, @groups))
   proof permutation_all_pairs(
     @fingers,
-    unsorted,
+    old @fingers,
     (one, other) => not one.passage.overlaps(other.passage),
   )
 }
 
-pub fn Recorder.script(edit self, take finger: Finger) {
+pub fn Recorder.script(edit self, take finger: NewFinger) {
   // The passages that the other claims speak of are the ones that were asked for.
   claim if succeeds {
     any at, added in @fingers {
@@ -181,22 +150,8 @@ pub fn Recorder.script(edit self, take finger: Finger) {
     () => @fingers.any(other => other.passage.overlaps(finger.passage)),
   )
   if finger.gesture is :ride { finger.lead(@groups.members(finger.passage.fader)) }
-  finger.set_alone(not @groups.has(finger.passage.fader))
-  @fingers.insert(@fingers.partition_point(other => layer(other) <= layer(finger)), finger)
-}
-
-// A finger records over the blend of any that had lifted when it landed. But a finger on a member
-// has the last word over each ride that lands before it lifts. So a ride takes its place when it
-// lands, and any other finger when it lifts, which comes first if they're in the same frame.
-//
-// A lone trim takes its place when it lands too. If its fader then joins a group, the rides go over
-// it, where the end stops that limit the trim can't take anything from them.
-fn layer(finger: Finger) -> Int {
-  if finger.gesture is :ride or finger.is_lone_trim() {
-    2 * finger.passage.from + 1
-  } else {
-    2 * finger.passage.until
-  }
+  its_layer = layer(finger, @groups)
+  @fingers.insert(@fingers.partition_point(other => layer(other, @groups) <= its_layer), finger)
 }
 
 pub fn Recorder.script_press(edit self, take press: Press) {
@@ -358,11 +313,13 @@ fn Recorder.advance(edit self, until: Frame) {
     for index, edit finger in @fingers {
       invariant keeps_balance(@groups, old @fingers, until, @mix, @earlier)
       invariant every later in index..@fingers.size { @fingers[later] == (old @fingers)[later] }
+      invariant are_in_layers(@groups, @fingers)
       invariant is_recorded(@fingers[..index], @position, until, @mix, @earlier)
 
       proof rides_move_whole_groups(@groups, finger)
-      if @position <= finger.passage.from < until {
-        finger.land(@mix.setting(finger.passage.fader, finger.passage.from))
+      (fader, from) = (finger.passage.fader, finger.passage.from)
+      if @position <= from < until {
+        finger.land(@mix.setting(fader, from), is_in_group: @groups.has(fader))
       }
 
       @mix.record(finger, @position, until)

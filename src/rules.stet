@@ -85,7 +85,7 @@ pub spec fn is_recorded(
 }
 
 // Whether the frames that have been played since `before` are recorded, and the ones before them
-// and the scripts are as they were. Each finger that landed knows if it's in a group.
+// and the scripts are as they were. Each finger that landed knows if it did so alone.
 pub spec fn Recorder.has_played_on_from(self, before: Recorder) -> Bool {
   is_recorded(@fingers, before.position, @position, @mix, @earlier)
     and is_same_between(0, before.position, @mix, before.mix)
@@ -94,21 +94,12 @@ pub spec fn Recorder.has_played_on_from(self, before: Recorder) -> Bool {
     and every index, finger in before.fingers {
       if before.position <= finger.passage.from < @position {
         @fingers[index].has_script_of(finger)
-          and @fingers[index].is_alone
+          and (@fingers[index].landing is :alone)
             != @groups.are_together(finger.passage.fader, finger.passage.fader)
       } else {
         @fingers[index] == finger
       }
     }
-}
-
-// A finger once the groups have changed, which makes no difference to one that has landed.
-pub spec fn regrouped(finger: Finger, groups: Groups, position: Frame) -> Finger {
-  if finger.passage.from < position {
-    finger
-  } else {
-    finger.with_alone(not groups.are_together(finger.passage.fader, finger.passage.fader))
-  }
 }
 
 // The fingers that have landed before `stop`, once any that are still down there have lifted.
