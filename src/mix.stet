@@ -176,6 +176,24 @@ pub fn Mix.page(
 
   @check_stretch(fader, from, until)
 
+  // Each view gets its own copy of the loop. One that tests the view in every frame is slower.
+  match view {
+    :travel => @read_page(fader, from, until, max_moves, :travel)
+    :curve => @read_page(fader, from, until, max_moves, :curve)
+    :heard => @read_page(fader, from, until, max_moves, :heard)
+  }
+}
+
+inline fn Mix.read_page(
+  self,
+  fader: Fader,
+  from: Frame,
+  until: Frame,
+  max_moves: Size,
+  view: View,
+) -> Page {
+  proved require fader < @faders() and from < until <= @length
+
   var moves = List<Move>()
   for at in from..until {
     // The moves so far describe the curve up to here.
@@ -211,9 +229,18 @@ pub fn saved_moves_load_again(
   claim succeeds and result
 
   page = saved.page(fader, from, until, max_moves, :travel)
+  proof pages_are_in_order(page, 0, saved.curve_in(:travel, fader))
   other.load(fader, page)
   proof pages_leave_no_gap(page, 0, saved.curve_in(:travel, fader), other.curve_in(:travel, fader))
   proof_only(every frame in from..page.until { other.at(fader, frame) == saved.at(fader, frame) })
+}
+
+// Each move of a page that describes a curve comes before the page's end.
+proof fn pages_are_in_order(page: Page, index: Size, curve: [Setting]) {
+  require describes(page.moves, page.until, curve)
+  claim every later in index..page.moves.size { page.moves[later].at < page.until }
+
+  if index < page.moves.size { pages_are_in_order(page, index + 1, curve) }
 }
 
 // Two curves that a page describes are the same, from any of its moves to its end.
