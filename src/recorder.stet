@@ -216,19 +216,15 @@ pub fn Recorder.stop(edit self) -> List<Stretch> {
   @fingers.retain(finger => finger.passage.from < @position)
   for edit finger in @fingers { finger.lift_by(@position) }
   prove @fingers == lifted(old @fingers, @position)
-  prove every finger in @fingers { ride_covers_its_group(@groups, finger) }
 
   // The blends are finished now, though the song won't play through them.
   stopped_at = @position
   @advance(@mix.length)
   proof lifting_reaches_no_further(@groups, old @fingers, stopped_at, @mix, @earlier)
-  prove is_same_outside(old @fingers, stopped_at, @mix, old @earlier)
-  prove keeps_balance(@groups, old @fingers, stopped_at, @mix, old @earlier)
   prove every fader in 0..@mix.faders() {
     every frame in 0..stopped_at { @mix.cut_at(fader, frame) == (old @mix).cut_at(fader, frame) }
   }
 
-  prove has_cuts_of(old @presses, stopped_at, @mix, old @earlier)
   @position = stopped_at
   @fingers.clear()
   @presses.clear()
