@@ -146,8 +146,8 @@ fn Finger.path_value(self, start: Setting, frame: Frame) -> Setting {
 
   now = min(frame, if @was_lifted_early { @passage.until - 1 } else { @passage.until })
   next = @path.partition_point(point => point.at <= now)
-  (since, value): (Frame, Int) = if @path.get(next - 1) is some(last) {
-    (last.at, last.value)
+  (since, value): (Frame, Int) = if next > 0 {
+    (@path[next - 1].at, @path[next - 1].value)
   } else {
     (@passage.from, start)
   }
