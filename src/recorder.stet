@@ -282,6 +282,9 @@ pub fn Recorder.locate(edit self, frame: Frame) -> List<Stretch> {
   }
 
   claim if succeeds { @has_ended_pass_of(old self, result) } else { @has_same_past_as(old self) }
+  claim if fails :too_far {
+    @mix == @earlier and @fingers.is_empty() and @presses.is_empty()
+  }
 
   if frame > @mix.length { fail Refusal.past_end }
   waiting_fingers = @fingers.filter(finger => finger.passage.from >= max(@position, frame))
