@@ -1,4 +1,4 @@
-// Why a request was refused. A client is sent the case's name.
+// Why a request was refused. A client is sent the case's name, and README.md explains each.
 pub type Refusal =
   | unknown_command
   | bad_arguments  // There are too many or too few, or one isn't a number in its range.
