@@ -146,8 +146,8 @@ fn Finger.path_value(self, start: Setting, frame: Frame) -> Setting {
 
   now = min(frame, if @was_lifted_early { @passage.until - 1 } else { @passage.until })
   next = @path.partition_point(point => point.at <= now)
-  (since, value): (Frame, Int) = if next > 0 {
-    (@path[next - 1].at, @path[next - 1].value)
+  (since, value): (Frame, Int) = if @path.get(next - 1) is some(last) {
+    (last.at, last.value)
   } else {
     (@passage.from, start)
   }
@@ -213,14 +213,16 @@ pub fn Finger.recorded(self, earlier: Setting, frame: Frame) -> Int {
     result == if @gesture is :write { @found } else { earlier }
   }
 
+  // A ride has its own arm, and the first, as that's faster where there's the most to record.
   match @gesture {
+    :ride => earlier + @offset(frame)
     :write => earlier + @faded(Int(@path_value(@found, frame)) - earlier, frame)
     :trim if @is_lone_trim() => {
       room_below = max(Int(earlier), 0)
       room_above = max(top - Int(earlier), 0)
       earlier + @faded(Int(@path_value(0, frame)).clamp(-room_below, room_above), frame)
     }
-    :trim | :ride => earlier + @offset(frame)
+    :trim => earlier + @offset(frame)
   }
 }
 
